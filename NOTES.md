@@ -1,0 +1,17 @@
+# Notes
+
+## Open questions about the spec
+- **What are the leaders after the first one for?** The spec keeps "a few distinct leaders", but
+  shifts the weights "toward the best". So each level has one set of weights and learns from its
+  best leader, and the others are passed up and reported as runners-up.
+- **What makes two leaders distinct?** Here, any difference in their moves, including their order.
+- **Does a pause have to outlive the process?** Here it doesn't. A paused search is a value in
+  memory. Its weights are a plain Map, which a program can save and start a new search from.
+
+## Rules that must always hold
+1. Every sequence that I get back is legal, plays to the end, and replays to exactly its score.
+2. A level replaces its leader only with one that scores at least as well, so the best sequence
+   that any playout found is never lost.
+3. A lower level's learning never alters the weights held by the level above.
+4. The leaders are all different, come best first, and are no more than I asked for.
+5. Pausing changes nothing: the same random numbers give the same result, wherever I pause.
