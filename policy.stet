@@ -1,0 +1,98 @@
+// How weights steer random play, and how they learn from it.
+//
+// A key that has no entry weighs 0, and an option's chance is in proportion to e^weight.
+
+// A random number.
+pub type Fraction = F64 where 0.0 <= it < 1.0
+
+// The upper limit is far too small to carry a finite weight over to infinity.
+pub type LearningRate = F64 where 0.0 <= it <= 1e100
+
+// The choices that were made in one playout, so that learning from it needn't play it again.
+pub type Trail<K: Key + Copy + Owned> { keys: List<K> = [], choices: List<Choice> = [] }
+
+// The options were keys[from..to], and keys[chosen] was taken.
+type Choice { from: Size, to: Size, chosen: Size }
+
+// Makes weighted random choices, and keeps a trail of them.
+pub type Chooser<K: Key + Copy + Owned> { trail: Trail<K> = Trail {}, odds: List<F64> = [] }
+
+pub fn Chooser.new() -> Chooser<K> { Chooser {} }
+
+// Returns the index of one of the options.
+pub fn Chooser.choose<K: Key + Copy + Owned, T>(
+  edit self,
+  options: [T],
+  key_of: fn(T) -> K,
+  weights: Map<K, F64>,
+  random: fn() -> Fraction,
+) -> Size {
+  require not options.is_empty()
+  claim result < options.size
+
+  // There's nothing to learn from a forced move.
+  if options.size == 1 { return 0 }
+
+  from = @trail.keys.size
+  @odds.clear()
+  for option in options {
+    key = key_of(option)
+    @odds.push(weights.get(key) else 0.0)
+    @trail.keys.push(key)
+  }
+
+  total = weights_to_odds(edit @odds)
+  index = index_at(@odds, random() * total)
+  @trail.choices.push(Choice { from, to: @trail.keys.size, chosen: from + index })
+  index
+}
+
+pub fn Chooser.into_trail(take self) -> Trail<K> { @trail }
+
+// Makes the trail's choices likelier. At each one, the chosen key gains the rate, and every option
+// gives up a share of the rate that's equal to its chance.
+pub fn nudge<K: Key + Copy + Owned>(
+  edit weights: Map<K, F64>,
+  trail: Trail<K>,
+  rate: LearningRate,
+) {
+  positions = trail.keys.map(key => weights.position_or_insert(key, 0.0))
+
+  // A key may come up in several choices, so all of the old weights are read before any changes.
+  var odds = positions.map(position => weights.value_at(position))
+  for choice in trail.choices {
+    loss_per_odds = rate / weights_to_odds(edit odds[choice.from..choice.to])
+    weights.value_at(positions[choice.chosen]) += rate
+    for at in choice.from..choice.to { weights.value_at(positions[at]) -= odds[at] * loss_per_odds }
+  }
+}
+
+// Replaces each weight with its odds, and returns their total. The heaviest gets odds of 1, so that
+// nothing overflows and the total is never 0.
+fn weights_to_odds(edit values: [F64]) -> F64 {
+  var heaviest = values[0], total = 0.0
+  for weight in values {
+    if weight > heaviest { heaviest = weight }
+  }
+
+  for edit value in values {
+    value = (value - heaviest).exp()
+    total += value
+  }
+
+  total
+}
+
+// Lays the odds end to end, and returns the index of the one that covers the point.
+fn index_at(odds: [F64], point: F64) -> Size {
+  require not odds.is_empty()
+  claim result < odds.size
+
+  var reached = 0.0
+  for index in 0..odds.size - 1 {
+    reached += odds[index]
+    if point < reached { return index }
+  }
+
+  odds.size - 1
+}

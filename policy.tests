@@ -1,0 +1,73 @@
+const largest_fraction = 1.0 - F64.epsilon() / 2.0
+
+fn choice_among(weights: [F64], fraction: Fraction) -> Size {
+  keys = List.filled_by(weights.size, key => key)
+  var chooser = Chooser<Int>.new()
+  chooser.choose(keys, key => key, Map.of(keys, key => (key, weights[key])), () => fraction)
+}
+
+// Each choice is its options' keys, and the index of the one that was taken.
+fn trail_of(choices: [(List<Char>, Size)]) -> Trail<Char> {
+  var trail = Trail<Char> {}
+  for (keys, index) in choices {
+    from = trail.keys.size
+    trail.keys.extend(keys)
+    trail.choices.push(Choice { from, to: trail.keys.size, chosen: from + index })
+  }
+
+  trail
+}
+
+test "an option's chance is in proportion to e^weight, however heavy they all are" {
+  base = each(0.0, 5000.0, -5000.0)
+  weights = [base, base + F64(2).ln(), base + F64(5).ln()]
+  var counts = [0; 3]
+  for n in 0..800 { counts[choice_among(weights, (F64(n) + 0.5) / 800.0)] += 1 }
+  expect counts == [100, 200, 500]
+}
+
+test "an option with no chance is never taken, even at the ends of the range" {
+  most = F64.max_value()
+  expect choice_among([-most, most, most, most, -most], 0.0) == 1
+  expect choice_among([-most, most, most, most, -most], largest_fraction) == 3
+}
+
+test "a key that has no entry weighs 0" {
+  weights = Map.of_pairs([('a', 0.0)])
+  var chooser = Chooser<Char>.new()
+  expect chooser.choose(['a', 'b'], key => key, weights, () => 0.499) == 0
+  expect chooser.choose(['a', 'b'], key => key, weights, () => 0.5) == 1
+}
+
+test "the trail has each choice that wasn't forced" {
+  var chooser = Chooser<Char>.new()
+  _ = chooser.choose(['a', 'b'], key => key, Map(), () => 0.9)
+  _ = chooser.choose(['c'], key => key, Map(), () => panic("a forced move needs no random number"))
+  _ = chooser.choose(['d', 'a', 'e'], key => key, Map(), () => 0.5)
+  expect chooser.into_trail() == trail_of([(['a', 'b'], 1), (['d', 'a', 'e'], 1)])
+}
+
+test "a nudge moves weight from the options to the one that was chosen" {
+  var weights = Map.of_pairs([('z', 7.0)])
+  nudge(edit weights, trail_of([(['a', 'b', 'c', 'd'], 1)]), 2.0)
+  expect weights == Map.of_pairs([('a', -0.5), ('b', 1.5), ('c', -0.5), ('d', -0.5), ('z', 7.0)])
+}
+
+test "every chance in a nudge comes from the weights before it" {
+  var weights = Map<Char, F64>()
+  nudge(edit weights, trail_of([(['a', 'b'], 0), (['a', 'b'], 0)]), 1.0)
+  expect weights == Map.of_pairs([('a', 1.0), ('b', -1.0)])
+}
+
+test "options that share a key each give up their share" {
+  var weights = Map<Char, F64>()
+  nudge(edit weights, trail_of([(['a', 'a', 'a', 'b'], 0)]), 1.0)
+  expect weights == Map.of_pairs([('a', 0.25), ('b', -0.25)])
+}
+
+test "the largest weights stay finite at the largest rate" {
+  most = F64.max_value()
+  var weights = Map.of_pairs([('a', most), ('b', -most), ('c', -most)])
+  nudge(edit weights, trail_of([(['a', 'b'], 0), (['b', 'c'], 0)]), 1e100)
+  expect weights.all((_, weight) => weight.is_finite())
+}
