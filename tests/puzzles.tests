@@ -33,3 +33,18 @@ pub fn picnic() -> Knapsack {
     items: items.map(((size, value)) => Item { size: u8(size), value: i8(value) }),
   }
 }
+
+// One move, which is the index of its score.
+pub data Lottery { prizes: List<F64> }
+
+pub Lottery is Problem {
+  fn start(self) -> Int? { none }
+
+  fn legal_moves(self, ticket: Int?) -> List<Int> {
+    if ticket is none { List.filled_by(@prizes.size, index => index) } else { [] }
+  }
+
+  fn play(self, edit ticket: Int?, index: Int) { ticket = index }
+  fn key(self, _ticket: Int?, index: Int) -> Int { index }
+  fn score(self, ticket: Int?) -> F64 { @prizes[ticket else panic("play hasn't ended")] }
+}

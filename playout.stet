@@ -1,0 +1,38 @@
+// Plays one random sequence from the start to the end.
+
+import ./policy { Chooser, Fraction, Trail }
+import ./problem { Problem }
+
+// Moves that play a problem to its end, and what they score.
+pub data Sequence<P: Problem> { score: P.Score, moves: List<P.Move> }
+
+pub type Playout<P: Problem> {
+  pub readonly sequence: Sequence<P>,
+  pub readonly trail: Trail<P.Key>,
+}
+
+// A NaN is neither better nor worse than any other score, so a leader that had one would stay.
+pub data ScoreIsNan {}
+
+ScoreIsNan is Shown {
+  fn text(self) -> Text { "a sequence's score isn't a number" }
+}
+
+pub fn play_out<P: Problem>(
+  problem: P,
+  weights: Map<P.Key, F64>,
+  random: fn() -> Fraction,
+) -> Playout<P> fails ScoreIsNan {
+  var state = problem.start(), moves = List<P.Move>(), chooser = Chooser<P.Key>.new()
+  loop {
+    options = problem.legal_moves(state)
+    if options.is_empty() { break }
+    move = options[chooser.choose(options, option => problem.key(state, option), weights, random)]
+    problem.play(edit state, move)
+    moves.push(move)
+  }
+
+  score = problem.score(state)
+  if score != score { fail ScoreIsNan {} }
+  Playout { sequence: Sequence { score, moves }, trail: chooser.into_trail() }
+}
