@@ -1,11 +1,82 @@
 // Finds high-scoring move sequences for one-player problems, by nested rollout policy adaptation.
+//
+// A level runs a number of rounds. In each one it has the level below search from a copy of its
+// weights, keeps the best of what comes back, and nudges its own weights toward its leader. Below
+// the lowest level is a single random playout.
 
 pub module
 
+import ./leaders { Leaders }
+import ./playout as playouts
+import ./policy
 import ./problem as problems
 
 pub trait Problem = problems.Problem
+pub type Sequence<P: Problem> = playouts.Sequence<P>
+pub type Count = leaders.Count
+pub type Fraction = policy.Fraction
+pub type LearningRate = policy.LearningRate
 pub type ReplayError = problems.ReplayError
+pub type ScoreIsNan = playouts.ScoreIsNan
+
+// A whole search makes rounds^levels playouts.
+pub data Settings {
+  levels: Count = 2,
+  rounds: Count = 100,
+  leaders: Count = 4,
+  // How far each round shifts the weights. Less explores more, and 0 learns nothing.
+  learning_rate: LearningRate = 1.0,
+}
+
+// `levels` has those that are under way, from the top down. The top one is always there.
+pub type Search<P: Problem> { problem: P, settings: Settings, levels: List<Level<P>> }
+  where not levels.is_empty()
+
+type Level<P: Problem> { weights: Map<P.Key, F64>, leaders: Leaders<P>, rounds_left: Int }
+
+pub fn Search.new(take problem: P, settings: Settings = Settings {}) -> Search<P> {
+  Search { problem, settings, levels: [Level<P>.new(Map(), settings)] }
+}
+
+// Makes all of the remaining playouts, and returns the best sequence.
+pub fn Search.run(edit self, random: fn() -> Fraction) -> Sequence<P> fails ScoreIsNan {
+  while @levels[0].rounds_left > 0 { @step(random) }
+  @levels[0].leaders.ranked[0].sequence
+}
+
+fn Search.step(edit self, random: fn() -> Fraction) fails ScoreIsNan {
+  playout = playouts.play_out(@problem, @weights(), random)
+  while @levels.size < @settings.levels { @levels.push(Level<P>.new(@weights(), @settings)) }
+
+  var found = Leaders<P>.new(@settings.leaders)
+  found.offer(playout)
+  loop {
+    edit lowest = @levels[@levels.size - 1]
+    lowest.end_round(found, @settings.learning_rate)
+    if lowest.rounds_left > 0 or @levels.size == 1 { return }
+
+    // Only its leaders go up. Its weights are dropped.
+    found = @levels.remove(@levels.size - 1).leaders
+  }
+}
+
+// Returns the best few different sequences, best first.
+pub fn Search.leaders(self) -> List<Sequence<P>> {
+  @levels[0].leaders.ranked.map(leader => leader.sequence)
+}
+
+// Returns the learned weights. A key that has no entry weighs 0.
+pub fn Search.weights(self) -> read Map<P.Key, F64> { @levels[@levels.size - 1].weights }
+
+fn Level.new(take weights: Map<P.Key, F64>, settings: Settings) -> Level<P> {
+  Level { weights, leaders: Leaders.new(settings.leaders), rounds_left: settings.rounds }
+}
+
+fn Level.end_round(edit self, take found: Leaders<P>, rate: LearningRate) {
+  @leaders.merge(found)
+  policy.nudge(edit @weights, @leaders.ranked[0].trail, rate)
+  @rounds_left -= 1
+}
 
 // Plays the moves from the start, and returns their score. It fails unless each of them is legal
 // and play ends with the last one.

@@ -48,3 +48,23 @@ pub Lottery is Problem {
   fn key(self, _ticket: Int?, index: Int) -> Int { index }
   fn score(self, ticket: Int?) -> F64 { @prizes[ticket else panic("play hasn't ended")] }
 }
+
+// Guess a code of digits, for a point for each one that's right. Blind guessing won't crack it.
+pub data Lock { code: List<Int> }
+
+pub Lock is Problem {
+  fn start(self) -> List<Int> { [] }
+
+  fn legal_moves(self, guess: List<Int>) -> List<Int> {
+    if guess.size < @code.size { List.filled_by(10, digit => digit) } else { [] }
+  }
+
+  fn play(self, edit guess: List<Int>, digit: Int) { guess.push(digit) }
+  fn key(self, guess: List<Int>, digit: Int) -> (Int, Int) { (guess.size, digit) }
+
+  fn score(self, guess: List<Int>) -> Int {
+    var points = 0
+    for at, digit in guess { points += Int(digit == @code[at]) }
+    points
+  }
+}
