@@ -28,9 +28,15 @@ pub data Settings {
   learning_rate: LearningRate = 1.0,
 }
 
-// `levels` has those that are under way, from the top down. The top one is always there.
-pub type Search<P: Problem> { problem: P, settings: Settings, levels: List<Level<P>> }
-  where not levels.is_empty()
+// A search that can be paused between any two playouts. A copy carries on by itself.
+pub type Search<P: Problem> {
+  problem: P,
+  settings: Settings,
+  // Those that are under way, from the top down. The top one is always there.
+  levels: List<Level<P>>,
+  // How many have been made so far.
+  pub readonly playouts: Int = 0,
+} where not levels.is_empty()
 
 type Level<P: Problem> { weights: Map<P.Key, F64>, leaders: Leaders<P>, rounds_left: Int }
 
@@ -40,12 +46,16 @@ pub fn Search.new(take problem: P, settings: Settings = Settings {}) -> Search<P
 
 // Makes all of the remaining playouts, and returns the best sequence.
 pub fn Search.run(edit self, random: fn() -> Fraction) -> Sequence<P> fails ScoreIsNan {
-  while @levels[0].rounds_left > 0 { @step(random) }
+  while not @is_finished() { @step(random) }
   @levels[0].leaders.ranked[0].sequence
 }
 
-fn Search.step(edit self, random: fn() -> Fraction) fails ScoreIsNan {
+// Makes one playout and learns from it, unless the search has finished. If it fails, the search is
+// left as it was.
+pub fn Search.step(edit self, random: fn() -> Fraction) fails ScoreIsNan {
+  if @is_finished() { return }
   playout = playouts.play_out(@problem, @weights(), random)
+  @playouts += 1
   while @levels.size < @settings.levels { @levels.push(Level<P>.new(@weights(), @settings)) }
 
   var found = Leaders<P>.new(@settings.leaders)
@@ -60,12 +70,20 @@ fn Search.step(edit self, random: fn() -> Fraction) fails ScoreIsNan {
   }
 }
 
-// Returns the best few different sequences, best first.
+pub fn Search.is_finished(self) -> Bool { @levels[0].rounds_left == 0 }
+
+// Returns the best sequence that any level has found so far, or none before the first playout.
+pub fn Search.best(self) -> Sequence<P>? { try @leaders().first() }
+
+// Returns the best few different sequences that the levels have found so far, best first.
 pub fn Search.leaders(self) -> List<Sequence<P>> {
-  @levels[0].leaders.ranked.map(leader => leader.sequence)
+  var overall = Leaders<P>.new(@settings.leaders)
+  for level in @levels { overall.merge(level.leaders) }
+  overall.ranked.map(leader => leader.sequence)
 }
 
-// Returns the learned weights. A key that has no entry weighs 0.
+// Returns the weights that the next playout would use, which at the end are the top level's. A key
+// that has no entry weighs 0.
 pub fn Search.weights(self) -> read Map<P.Key, F64> { @levels[@levels.size - 1].weights }
 
 fn Level.new(take weights: Map<P.Key, F64>, settings: Settings) -> Level<P> {

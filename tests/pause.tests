@@ -1,0 +1,66 @@
+import random
+import rollout { ScoreIsNan, Search, Settings, replay }
+import ./puzzles { Knapsack, Lottery, picnic }
+
+const settings = Settings { levels: 3, rounds: 3, leaders: 2 }
+
+test "before the first playout there's nothing to report" {
+  search = Search(picnic())
+  expect search.best() is none and search.leaders().is_empty() and search.weights().is_empty()
+  expect search.playouts == 0 and not search.is_finished()
+}
+
+test "pausing changes nothing, and a copy carries on by itself" (
+  knapsack: Knapsack,
+  seed: u32,
+  steps: u8,
+) {
+  var whole = Search(knapsack, settings), whole_rng = random.new(seed)
+  best = whole.run(() => whole_rng.float())
+
+  var paused = Search(knapsack, settings), rng = random.new(seed)
+  for _ in 0..steps % 30 { paused.step(() => rng.float()) }
+  var fork = copy paused
+  _ = fork.run(() => 0.5)
+
+  expect paused.run(() => rng.float()) == best
+  expect paused.leaders() == whole.leaders() and paused.weights() == whole.weights()
+}
+
+test "at every pause the best replays, and is no worse than before" (
+  knapsack: Knapsack,
+  seed: u32,
+) {
+  var search = Search(knapsack, settings), rng = random.new(seed), record = Int.min_value()
+  for made in 1..=27 {
+    search.step(() => rng.float())
+    best = search.best() else panic("a playout has been made")
+    expect replay(knapsack, best.moves) == best.score and best.score >= record
+    expect search.playouts == made and search.is_finished() == (made == 27)
+    record = best.score
+  }
+}
+
+test "a record counts at once, before the top level hears of it" {
+  var search = Search(Lottery { prizes: [1.0, 9.0] }, settings)
+  for _ in 0..10 { search.step(() => 0.0) }
+  expect search.best()?.score == 1.0
+  search.step(() => 0.999_999_999)
+  expect search.best()?.score == 9.0
+}
+
+test "a finished search makes no more playouts" {
+  var search = Search(picnic(), settings)
+  best = search.run(() => 0.5)
+  search.step(() => panic("it has finished"))
+  expect search.run(() => panic("it has finished")) == best and search.playouts == 27
+}
+
+test "a playout that scores NaN is refused, and the search can go on" {
+  var search = Search(Lottery { prizes: [1.0, 0.0 / 0.0] }, settings)
+  search.step(() => 0.0)
+  weights = copy search.weights()
+  expect search.run(() => 0.99) fails ScoreIsNan {}
+  expect search.playouts == 1 and search.weights() == weights
+  expect search.run(() => 0.0).score == 1.0
+}
