@@ -28,6 +28,13 @@ pub data Settings {
   learning_rate: LearningRate = 1.0,
 }
 
+// Such a weight would make the chance of every move beside it NaN.
+pub data WeightIsNotFinite {}
+
+WeightIsNotFinite is Shown {
+  fn text(self) -> Text { "a starting weight is infinite or isn't a number" }
+}
+
 // A search that can be paused between any two playouts. A copy carries on by itself.
 pub type Search<P: Problem> {
   problem: P,
@@ -42,6 +49,17 @@ type Level<P: Problem> { weights: Map<P.Key, F64>, leaders: Leaders<P>, rounds_l
 
 pub fn Search.new(take problem: P, settings: Settings = Settings {}) -> Search<P> {
   Search { problem, settings, levels: [Level<P>.new(Map(), settings)] }
+}
+
+// Starts from weights that an earlier search learned, or that favor the moves you expect to be
+// good.
+pub fn Search.from_weights(
+  take problem: P,
+  take weights: Map<P.Key, F64>,
+  settings: Settings = Settings {},
+) -> Search<P> fails WeightIsNotFinite {
+  if weights.any((_, weight) => not weight.is_finite()) { fail WeightIsNotFinite {} }
+  Search { problem, settings, levels: [Level<P>.new(weights, settings)] }
 }
 
 // Makes all of the remaining playouts, and returns the best sequence.

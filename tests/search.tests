@@ -1,5 +1,5 @@
 import random
-import rollout { Search, Settings, replay }
+import rollout { Search, Settings, WeightIsNotFinite, replay }
 import ./puzzles { Knapsack, Lock, Lottery, picnic }
 
 const code: List<Int> = [3, 1, 4, 1, 5, 9, 2, 6, 5, 3]
@@ -47,4 +47,19 @@ test "a problem with no moves has one sequence, which is empty" {
   var search = Search(Knapsack { capacity: 1, items: [] }, Settings { rounds: 2 })
   expect search.run(() => panic("there's nothing to choose")).moves.is_empty()
   expect search.leaders().size == 1 and search.weights().is_empty()
+}
+
+test "a search can start from the weights that another one learned" {
+  var first = Search(Lock { code }, Settings { rounds: 50 }), rng = random.new(1)
+  _ = first.run(() => rng.float())
+
+  var second =
+    Search.from_weights(Lock { code }, first.weights(), Settings { levels: 1, rounds: 5 })
+  expect second.weights() == first.weights()
+  expect second.run(() => rng.float()).moves == code
+}
+
+test "a starting weight has to be finite" {
+  weights = Map.of_pairs([(0, 1.0), (1, each(F64.infinity(), -F64.infinity(), 0.0 / 0.0))])
+  expect Search.from_weights(picnic(), weights) fails WeightIsNotFinite {}
 }
