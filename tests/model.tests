@@ -1,0 +1,124 @@
+// Compares the package with the algorithm as it's usually written: a recursion that passes weights
+// down by value, and plays a sequence again to learn from it.
+import random { Rng }
+import rollout { Problem, Search, Settings }
+import ./puzzles { Knapsack, picnic }
+
+type Few = Int where 1 <= it <= 3
+type Weights = Map<Int, F64>
+data Found { score: Int, moves: List<Int> }
+
+fn odds_of(knapsack: Knapsack, weights: Weights, packed: List<Int>, move: Int) -> F64 {
+  (weights.get(knapsack.key(packed, move)) else 0.0).exp()
+}
+
+fn plain_playout(knapsack: Knapsack, weights: Weights, edit rng: Rng) -> Found {
+  var packed = List<Int>()
+  loop {
+    legal = knapsack.legal_moves(packed)
+    if legal.is_empty() {
+      return Found { score: knapsack.score(packed), moves: packed }
+    }
+
+    odds = legal.map(move => odds_of(knapsack, weights, packed, move))
+    var left = if legal.size == 1 { 0.0 } else { rng.float() * odds.sum() }, index = 0
+    while left >= odds[index] {
+      left -= odds[index]
+      index += 1
+    }
+
+    packed.push(legal[index])
+  }
+}
+
+fn adapted(knapsack: Knapsack, weights: Weights, moves: [Int], rate: F64) -> Weights {
+  var next = copy weights, packed = List<Int>()
+  for chosen in moves {
+    legal = knapsack.legal_moves(packed)
+    total = legal.sum(move => odds_of(knapsack, weights, packed, move))
+    next.get_or_insert(knapsack.key(packed, chosen), 0.0) += rate
+    for move in legal {
+      chance = odds_of(knapsack, weights, packed, move) / total
+      next.get_or_insert(knapsack.key(packed, move), 0.0) -= rate * chance
+    }
+
+    packed.push(chosen)
+  }
+
+  next
+}
+
+// Returns the level's best sequence and its weights, and adds every playout to the history.
+fn plain_search(
+  knapsack: Knapsack,
+  settings: Settings,
+  level: Int,
+  start: Weights,
+  edit rng: Rng,
+  edit history: List<Found>,
+) -> (Found, Weights) {
+  if level == 0 {
+    found = plain_playout(knapsack, start, edit rng)
+    history.push(found)
+    return (found, start)
+  }
+
+  var weights = copy start, best = Found { score: Int.min_value(), moves: [] }
+  for _ in 0..settings.rounds {
+    (found, _) = plain_search(knapsack, settings, level - 1, weights, edit rng, edit history)
+    if found.score >= best.score { best = found }
+    weights = adapted(knapsack, weights, best.moves, settings.learning_rate)
+  }
+
+  (best, weights)
+}
+
+// The best different sequences of all that were played, with the latest first among ties.
+fn best_few(history: [Found], count: Int) -> List<Found> {
+  var different = List<Found>()
+  for found in reverse history {
+    if not different.has(found) { different.push(found) }
+  }
+
+  different.sort_by(found => -found.score)
+  different.truncate(count)
+  different
+}
+
+fn check_against_model(knapsack: Knapsack, settings: Settings, seed: u32) {
+  start = Map.of_pairs([(1, 0.5), (2, -0.25)])
+  var model_rng = random.new(seed), history = List<Found>()
+  (best, weights) =
+    plain_search(knapsack, settings, settings.levels, start, edit model_rng, edit history)
+
+  var search = Search.from_weights(knapsack, start, settings), rng = random.new(seed)
+  for made in 1..=history.size {
+    search.step(() => rng.float())
+    leaders = search.leaders().map(leader => Found { score: leader.score, moves: leader.moves })
+    expect leaders == best_few(history[..made], settings.leaders)
+  }
+
+  expect search.is_finished() and search.best()?.moves == best.moves
+  expect rng.next() == model_rng.next()
+
+  // The two add in different orders, so their last digits may differ.
+  for key in 0..4 {
+    expect ((search.weights().get(key) else 0.0) - (weights.get(key) else 0.0)).abs() < 1e-9
+  }
+}
+
+test "it matches the plain version on any knapsack" (
+  knapsack: Knapsack,
+  levels: Few,
+  rounds: Few,
+  leaders: Few,
+  seed: u32,
+) {
+  check_against_model(knapsack, Settings { levels, rounds, leaders, learning_rate: 0.5 }, seed)
+}
+
+test "it matches the plain version on longer searches" {
+  (levels, rounds) = each((1, 60), (2, 12), (3, 5), (7, 2))
+  settings = Settings { levels, rounds, leaders: each(1, 5), learning_rate: each(0.1, 1.0) }
+  check_against_model(picnic(), settings, each(1, 2))
+}
