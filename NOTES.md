@@ -2,8 +2,9 @@
 
 ## Open questions about the spec
 - **What are the leaders after the first one for?** The spec keeps "a few distinct leaders", but
-  shifts the weights "toward the best". So each level has one set of weights and learns from its
-  best leader, and the others are passed up and reported as runners-up.
+  shifts the weights "toward the best". So each level has one set of weights, and by default
+  learns from its best leader alone. The others are passed up and reported as runners-up. With
+  `learn_from: :all_leaders` it learns from all of them, which may make the better default.
 - **What makes two leaders distinct?** Here, any difference in their moves, including their order.
 - **Does a pause have to outlive the process?** Here it doesn't. A paused search is a value in
   memory. Its weights are a plain Map, which a program can save and start a new search from.

@@ -26,7 +26,12 @@ pub data Settings {
   leaders: Count = 4,
   // How far each round shifts the weights. Less explores more, and 0 learns nothing.
   learning_rate: LearningRate = 1.0,
+  learn_from: LearnFrom = :best,
 }
+
+// Which of a level's leaders its weights are nudged toward. With `all_leaders` each gets an equal
+// share of the rate. A round then takes longer, but play doesn't settle on one sequence so soon.
+pub type LearnFrom = best | all_leaders
 
 // Such a weight would make the chance of every move beside it NaN.
 pub data WeightIsNotFinite {}
@@ -80,7 +85,7 @@ pub fn Search.step(edit self, random: fn() -> Fraction) fails ScoreIsNan {
   found.offer(playout)
   loop {
     edit lowest = @levels[@levels.size - 1]
-    lowest.end_round(found, @settings.learning_rate)
+    lowest.end_round(found, @settings)
     if lowest.rounds_left > 0 or @levels.size == 1 { return }
 
     // Only its leaders go up. Its weights are dropped.
@@ -108,10 +113,21 @@ fn Level.new(take weights: Map<P.Key, F64>, settings: Settings) -> Level<P> {
   Level { weights, leaders: Leaders.new(settings.leaders), rounds_left: settings.rounds }
 }
 
-fn Level.end_round(edit self, take found: Leaders<P>, rate: LearningRate) {
+fn Level.end_round(edit self, take found: Leaders<P>, settings: Settings) {
   @leaders.merge(found)
-  policy.nudge(edit @weights, @leaders.ranked[0].trail, rate)
+  learn(edit @weights, @leaders, settings)
   @rounds_left -= 1
+}
+
+fn learn<P: Problem>(edit weights: Map<P.Key, F64>, from: Leaders<P>, settings: Settings) {
+  examples = match settings.learn_from {
+    :best => from.ranked[..1]
+    :all_leaders => from.ranked[..]
+  }
+
+  for example in examples {
+    policy.nudge(edit weights, example.trail, settings.learning_rate / F64(examples.size))
+  }
 }
 
 // Plays the moves from the start, and returns their score. It fails unless each of them is legal

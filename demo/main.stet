@@ -6,7 +6,7 @@ import ./tour { Tour }
 fn length_of(tour: Sequence<Tour>) -> Text { (-tour.score).to_fixed(2) }
 
 fn main() {
-  var search = Search(Tour.grid(6), Settings { levels: 2, rounds: 100, leaders: 3 })
+  var search = Search(Tour.grid(6), Settings { leaders: 3, learn_from: :all_leaders })
   var rng = random.new(1)
   while not search.is_finished() {
     search.step(() => rng.float())

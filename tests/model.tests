@@ -1,7 +1,7 @@
 // Compares the package with the algorithm as it's usually written: a recursion that passes weights
 // down by value, and plays a sequence again to learn from it.
 import random { Rng }
-import rollout { Problem, Search, Settings }
+import rollout { LearnFrom, Problem, Search, Settings }
 import ./puzzles { Knapsack, picnic }
 
 type Few = Int where 1 <= it <= 3
@@ -64,10 +64,17 @@ fn plain_search(
   }
 
   var weights = copy start, best = Found { score: Int.min_value(), moves: [] }
+  first = history.size
   for _ in 0..settings.rounds {
     (found, _) = plain_search(knapsack, settings, level - 1, weights, edit rng, edit history)
     if found.score >= best.score { best = found }
-    weights = adapted(knapsack, weights, best.moves, settings.learning_rate)
+    examples: List<Found> = match settings.learn_from {
+      :best => [best]
+      :all_leaders => best_few(history[first..], settings.leaders)
+    }
+
+    rate = settings.learning_rate / F64(examples.size)
+    for example in examples { weights = adapted(knapsack, weights, example.moves, rate) }
   }
 
   (best, weights)
@@ -112,13 +119,22 @@ test "it matches the plain version on any knapsack" (
   levels: Few,
   rounds: Few,
   leaders: Few,
+  learn_from: LearnFrom,
   seed: u32,
 ) {
-  check_against_model(knapsack, Settings { levels, rounds, leaders, learning_rate: 0.5 }, seed)
+  settings = Settings { levels, rounds, leaders, learning_rate: 0.5, learn_from }
+  check_against_model(knapsack, settings, seed)
 }
 
 test "it matches the plain version on longer searches" {
   (levels, rounds) = each((1, 60), (2, 12), (3, 5), (7, 2))
-  settings = Settings { levels, rounds, leaders: each(1, 5), learning_rate: each(0.1, 1.0) }
+  settings = Settings {
+    levels,
+    rounds,
+    leaders: each(1, 5),
+    learning_rate: each(0.1, 1.0),
+    learn_from: each(LearnFrom.all),
+  }
+
   check_against_model(picnic(), settings, each(1, 2))
 }
