@@ -1,0 +1,48 @@
+// Runs searches that are too large for the other tests, in each direction that one can grow.
+import random
+import rollout { Problem, Search, Settings, replay }
+import ../demo/tour { Tour }
+
+// Plays `length` moves, each of them one of `width` numbers, and scores their sum.
+data Corridor { length: Int, width: Size }
+data Position { depth: Int, sum: Int }
+
+Corridor is Problem {
+  fn start(self) -> Position { Position { depth: 0, sum: 0 } }
+
+  fn legal_moves(self, position: Position) -> List<Int> {
+    if position.depth < @length { List.filled_by(@width, n => n) } else { [] }
+  }
+
+  fn play(self, edit position: Position, n: Int) {
+    position = Position { depth: position.depth + 1, sum: position.sum + n }
+  }
+
+  // Few keys come up twice, so the weights keep growing in number.
+  fn key(self, position: Position, n: Int) -> (Int, Int) { (position.depth, position.sum + n) }
+  fn score(self, position: Position) -> Int { position.sum }
+}
+
+fn solve<P: Problem + Copy>(name: Str, problem: P, settings: Settings) -> P.Score {
+  start = Clock.monotonic()
+  var search = Search(problem, settings), rng = random.new(1)
+  best = search.run(() => rng.float())
+  for leader in search.leaders() {
+    if replay(problem, leader.moves) != leader.score { panic("a leader doesn't replay") }
+  }
+
+  if search.weights().any((_, weight) => not weight.is_finite()) { panic("a weight isn't finite") }
+  Console.print("{name}: {search.playouts} playouts in {Clock.monotonic() - start}")
+  best.score
+}
+
+fn main() {
+  _ = solve("long", Corridor { length: 100_000, width: 2 }, Settings { rounds: 3 })
+  _ = solve("wide", Corridor { length: 2, width: 100_000 }, Settings { rounds: 3 })
+  _ = solve("deep", Corridor { length: 5, width: 5 }, Settings { levels: 100_000, rounds: 1 })
+  _ = solve("crowded", Corridor { length: 20, width: 5 }, Settings { leaders: 1000 })
+  _ = solve("many", Corridor { length: 4, width: 3 }, Settings { levels: 3 })
+
+  score = solve("tour", Tour.grid(6), Settings { levels: 3, rounds: 30, learn_from: :all_leaders })
+  if score < -36.0 * 1.1 { panic("the tour is over 10% longer than the shortest") }
+}
