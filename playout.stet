@@ -1,7 +1,7 @@
 // Plays one random sequence from the start to the end.
 
 import ./policy { Chooser, Fraction, Trail }
-import ./problem { Problem }
+import ./problem { Problem, earns, is_complete, is_legal, state_after }
 
 // Moves that play a problem to its end, and what they score.
 pub data Sequence<P: Problem> { score: P.Score, moves: List<P.Move> }
@@ -23,8 +23,15 @@ pub fn play_out<P: Problem>(
   weights: Map<P.Key, F64>,
   random: fn() -> Fraction,
 ) -> Playout<P> fails ScoreIsNan {
+  claim if succeeds { earns(problem, result.sequence.moves, result.sequence.score) }
+  claim if fails {
+    any moves: List<P.Move> { scores_nan(problem, moves) }
+  }
+
   var state = problem.start(), moves = List<P.Move>(), chooser = Chooser<P.Key>.new()
   loop {
+    invariant identical(state, state_after(problem, moves)) and is_legal(problem, moves)
+
     options = problem.legal_moves(state)
     if options.is_empty() { break }
     move = options[chooser.choose(options, option => problem.key(state, option), weights, random)]
@@ -33,6 +40,12 @@ pub fn play_out<P: Problem>(
   }
 
   score = problem.score(state)
+  prove if score != score { scores_nan(problem, moves) }
   if score != score { fail ScoreIsNan {} }
   Playout { sequence: Sequence { score, moves }, trail: chooser.into_trail() }
+}
+
+spec fn scores_nan<P: Problem>(problem: P, moves: [P.Move]) -> Bool {
+  score = problem.score(state_after(problem, moves))
+  is_complete(problem, moves) and score != score
 }

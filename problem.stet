@@ -5,7 +5,7 @@
 //
 // No member can use a port, so the same moves always lead to the same score.
 pub trait Problem: Owned {
-  type State: Owned
+  type State: Copy + Owned
 
   // A move has to equal itself, so it mustn't hold a NaN.
   type Move: Equal + Copy + Owned
@@ -44,12 +44,47 @@ ReplayError is Shown {
 }
 
 pub fn replay<P: Problem>(problem: P, moves: [P.Move]) -> P.Score fails ReplayError {
+  claim succeeds == is_complete(problem, moves)
+  claim if succeeds {
+    identical(result, problem.score(state_after(problem, moves)))
+  }
+
   var state = problem.start()
   for index, move in moves {
+    invariant identical(state, state_after(problem, moves[..index]))
+      and is_legal(problem, moves[..index])
+
     if not problem.legal_moves(state).has(move) { fail :illegal_move(index) }
     problem.play(edit state, move)
   }
 
   if not problem.legal_moves(state).is_empty() { fail :unfinished }
   problem.score(state)
+}
+
+// Whether the moves are legal, end the play, and earn exactly this score.
+pub spec fn earns<P: Problem>(problem: P, moves: [P.Move], score: P.Score) -> Bool {
+  is_complete(problem, moves) and score == problem.score(state_after(problem, moves))
+}
+
+pub spec fn is_complete<P: Problem>(problem: P, moves: [P.Move]) -> Bool {
+  is_legal(problem, moves) and problem.legal_moves(state_after(problem, moves)).is_empty()
+}
+
+pub spec fn is_legal<P: Problem>(problem: P, moves: [P.Move]) -> Bool {
+  last = moves.last() else return true
+  earlier = moves[..moves.size - 1]
+  is_legal(problem, earlier) and problem.legal_moves(state_after(problem, earlier)).has(last)
+}
+
+pub spec fn state_after<P: Problem>(problem: P, moves: [P.Move]) -> P.State {
+  last = moves.last() else return problem.start()
+  played(problem, state_after(problem, moves[..moves.size - 1]), last)
+}
+
+// A claim can't make a call that edits its argument, so it calls this.
+fn played<P: Problem>(problem: P, state: P.State, move: P.Move) -> P.State {
+  var next = copy state
+  problem.play(edit next, move)
+  next
 }
