@@ -7,11 +7,22 @@ pub type Count = Int where it >= 1
 
 // They're ranked best first. Of two that tie, the one that was offered later comes first, which
 // lets a search drift among sequences that score the same.
-pub type Leaders<P: Problem> { capacity: Count, pub readonly ranked: List<Playout<P>> }
+pub type Leaders<P: Problem> { pub readonly capacity: Count, pub readonly ranked: List<Playout<P>> }
+  claim @ranked.size <= @capacity
+  claim every j in 0..@ranked.size {
+    every i in 0..j {
+      @ranked[i].sequence.score >= @ranked[j].sequence.score
+        and @ranked[i].sequence != @ranked[j].sequence
+    }
+  }
 
 pub fn Leaders.new(capacity: Count) -> Leaders<P> { Leaders { capacity, ranked: [] } }
 
 pub fn Leaders.offer(edit self, take playout: Playout<P>) {
+  claim @reaches(old playout.sequence.score) and @is_no_worse_than(old self)
+  claim every leader in @ranked { identical(leader, old playout) or (old self).holds(leader) }
+  claim @capacity == old @capacity
+
   if @ranked.find_where(leader => leader.sequence == playout.sequence) is some(rank) {
     _ = @ranked.remove(rank)
   }
@@ -24,7 +35,32 @@ pub fn Leaders.offer(edit self, take playout: Playout<P>) {
 
 // Takes in leaders that were found later than these.
 pub fn Leaders.merge(edit self, take later: Leaders<P>) {
+  claim @is_no_worse_than(old self) and @is_no_worse_than(old later)
+  claim every leader in @ranked { (old self).holds(leader) or (old later).holds(leader) }
+  claim @capacity == old @capacity
+
   // The worst goes first, so that those which tie keep their order.
   var waiting = take later.ranked
-  while waiting.pop() is some(playout) { @offer(playout) }
+  while waiting.pop() is some(playout) {
+    invariant @is_no_worse_than(old self) and @capacity == old @capacity
+    invariant waiting.size <= (old later).ranked.size
+      and every i in 0..waiting.size { identical(waiting[i], (old later).ranked[i]) }
+    invariant if waiting.is_empty() { @is_no_worse_than(old later) }
+    invariant every leader in @ranked { (old self).holds(leader) or (old later).holds(leader) }
+
+    @offer(playout)
+  }
+}
+
+// Whether there's a leader, and it scores at least this much.
+pub spec fn Leaders.reaches(self, score: P.Score) -> Bool {
+  not @ranked.is_empty() and @ranked[0].sequence.score >= score
+}
+
+pub spec fn Leaders.is_no_worse_than(self, other: Leaders<P>) -> Bool {
+  other.ranked.is_empty() or @reaches(other.ranked[0].sequence.score)
+}
+
+pub spec fn Leaders.holds(self, playout: Playout<P>) -> Bool {
+  any leader in @ranked { identical(leader, playout) }
 }

@@ -10,6 +10,8 @@ pub type Playout<P: Problem> {
   pub readonly sequence: Sequence<P>,
   pub readonly trail: Trail<P.Key>,
 }
+  // The score isn't NaN, so it can be ranked.
+  claim @sequence.score == @sequence.score
 
 // A NaN is neither better nor worse than any other score, so a leader that had one would stay.
 pub data ScoreIsNan {}
