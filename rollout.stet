@@ -96,7 +96,16 @@ pub fn Search.step(edit self, random: fn() -> Fraction) fails ScoreIsNan {
 pub fn Search.is_finished(self) -> Bool { @levels[0].rounds_left == 0 }
 
 // Returns the best sequence that any level has found so far, or none before the first playout.
-pub fn Search.best(self) -> Sequence<P>? { try @leaders().first() }
+pub fn Search.best(self) -> read Sequence<P>? {
+  var best: read Sequence<P>? = none
+  for level in @levels {
+    leader = level.leaders.ranked.first() else continue
+    if best is some(earlier) and earlier.score > leader.sequence.score { continue }
+    best = leader.sequence
+  }
+
+  best
+}
 
 // Returns the best few different sequences that the levels have found so far, best first.
 pub fn Search.leaders(self) -> List<Sequence<P>> {

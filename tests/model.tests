@@ -103,6 +103,7 @@ fn check_against_model(knapsack: Knapsack, settings: Settings, seed: u32) {
     search.step(() => rng.float())
     leaders = search.leaders().map(leader => Found { score: leader.score, moves: leader.moves })
     expect leaders == best_few(history[..made], settings.leaders)
+    expect search.best()?.moves == leaders[0].moves
   }
 
   expect search.is_finished() and search.best()?.moves == best.moves
