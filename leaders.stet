@@ -1,7 +1,7 @@
 // Keeps the best few different playouts.
 
 import ./playout { Playout }
-import ./problem { Problem }
+import ./problem { Problem, earns }
 
 pub type Count = Int where it >= 1
 
@@ -63,4 +63,8 @@ pub spec fn Leaders.is_no_worse_than(self, other: Leaders<P>) -> Bool {
 
 pub spec fn Leaders.holds(self, playout: Playout<P>) -> Bool {
   any leader in @ranked { identical(leader, playout) }
+}
+
+pub spec fn Leaders.are_genuine(self, problem: P) -> Bool {
+  every leader in @ranked { earns(problem, leader.sequence.moves, leader.sequence.score) }
 }

@@ -49,6 +49,8 @@ pub type Search<P: Problem> {
   // How many have been made so far.
   pub readonly playouts: Int = 0,
 } where not levels.is_empty()
+  // Every leader of every level is legal, ends the play, and has the right score.
+  claim every level in @levels { level.leaders.are_genuine(@problem) }
 
 type Level<P: Problem> { weights: Map<P.Key, F64>, leaders: Leaders<P>, rounds_left: Int }
 
@@ -69,6 +71,11 @@ pub fn Search.from_weights(
 
 // Makes all of the remaining playouts, and returns the best sequence.
 pub fn Search.run(edit self, random: fn() -> Fraction) -> Sequence<P> fails ScoreIsNan {
+  claim identical(@problem, old @problem)
+  claim if succeeds {
+    @is_finished() and problems.earns(@problem, result.moves, result.score)
+  }
+
   while not @is_finished() { @step(random) }
   @levels[0].leaders.ranked[0].sequence
 }
@@ -76,6 +83,8 @@ pub fn Search.run(edit self, random: fn() -> Fraction) -> Sequence<P> fails Scor
 // Makes one playout and learns from it, unless the search has finished. If it fails, the search is
 // left as it was.
 pub fn Search.step(edit self, random: fn() -> Fraction) fails ScoreIsNan {
+  claim identical(@problem, old @problem)
+
   if @is_finished() { return }
   playout = playouts.play_out(@problem, @weights(), random)
   @playouts += 1
@@ -84,6 +93,9 @@ pub fn Search.step(edit self, random: fn() -> Fraction) fails ScoreIsNan {
   var found = Leaders<P>.new(@settings.leaders)
   found.offer(playout)
   loop {
+    invariant every level in @levels { level.leaders.are_genuine(@problem) }
+    invariant found.are_genuine(@problem)
+
     edit lowest = @levels[@levels.size - 1]
     lowest.end_round(found, @settings)
     if lowest.rounds_left > 0 or @levels.size == 1 { return }
@@ -97,6 +109,8 @@ pub fn Search.is_finished(self) -> Bool { @levels[0].rounds_left == 0 }
 
 // Returns the best sequence that any level has found so far, or none before the first playout.
 pub fn Search.best(self) -> read Sequence<P>? {
+  claim if result is some(best) { problems.earns(@problem, best.moves, best.score) }
+
   var best: read Sequence<P>? = none
   for level in @levels {
     leader = level.leaders.ranked.first() else continue
@@ -109,8 +123,21 @@ pub fn Search.best(self) -> read Sequence<P>? {
 
 // Returns the best few different sequences that the levels have found so far, best first.
 pub fn Search.leaders(self) -> List<Sequence<P>> {
+  claim every leader in result { problems.earns(@problem, leader.moves, leader.score) }
+  claim result.size <= @settings.leaders
+  claim every j in 0..result.size {
+    every i in 0..j {
+      result[i].score >= result[j].score and result[i].moves != result[j].moves
+    }
+  }
+
   var overall = Leaders<P>.new(@settings.leaders)
-  for level in @levels { overall.merge(level.leaders) }
+  for level in @levels {
+    invariant overall.are_genuine(@problem) and overall.capacity == @settings.leaders
+
+    overall.merge(level.leaders)
+  }
+
   overall.ranked.map(leader => leader.sequence)
 }
 
