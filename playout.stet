@@ -48,6 +48,7 @@ pub fn play_out<P: Problem>(
 }
 
 spec fn scores_nan<P: Problem>(problem: P, moves: [P.Move]) -> Bool {
+  if not is_complete(problem, moves) { return false }
   score = problem.score(state_after(problem, moves))
-  is_complete(problem, moves) and score != score
+  score != score
 }

@@ -51,6 +51,8 @@ pub type Search<P: Problem> {
 } where not levels.is_empty()
   // Every leader of every level is legal, ends the play, and has the right score.
   claim every level in @levels { level.leaders.are_genuine(@problem) }
+  // By the end, everything has been passed up to the top level.
+  claim @levels[0].rounds_left != 0 or @levels.size == 1
 
 type Level<P: Problem> { weights: Map<P.Key, F64>, leaders: Leaders<P>, rounds_left: Int }
 
@@ -76,7 +78,18 @@ pub fn Search.run(edit self, random: fn() -> Fraction) -> Sequence<P> fails Scor
     @is_finished() and problems.earns(@problem, result.moves, result.score)
   }
 
-  while not @is_finished() { @step(random) }
+  claim if succeeds {
+    @has_nothing_above(result.score) and (old self).has_nothing_above(result.score)
+  }
+
+  while not @is_finished() {
+    invariant every earlier in old @levels {
+      any level in @levels { level.leaders.is_no_worse_than(earlier.leaders) }
+    }
+
+    @step(random)
+  }
+
   @levels[0].leaders.ranked[0].sequence
 }
 
@@ -84,17 +97,44 @@ pub fn Search.run(edit self, random: fn() -> Fraction) -> Sequence<P> fails Scor
 // left as it was.
 pub fn Search.step(edit self, random: fn() -> Fraction) fails ScoreIsNan {
   claim identical(@problem, old @problem)
+  claim if fails or (old self).is_finished() { identical(self, old self) }
+  claim if succeeds and not (old self).is_finished() { @playouts == old @playouts + 1 }
+  claim @keeps_the_best_of(old self)
 
   if @is_finished() { return }
-  playout = playouts.play_out(@problem, @weights(), random)
+  @record(playouts.play_out(@problem, @weights(), random))
+}
+
+// Ends a round of the lowest level with this playout. If that was its last round, it ends one of
+// the level above, and so on.
+fn Search.record(edit self, take playout: playouts.Playout<P>) {
+  proved require not @is_finished()
+  proved require problems.earns(@problem, playout.sequence.moves, playout.sequence.score)
+  claim identical(@problem, old @problem) and @playouts == old @playouts + 1
+  claim @keeps_the_best_of(old self)
+  claim @levels[@levels.size - 1].leaders.reaches(old playout.sequence.score)
+
   @playouts += 1
-  while @levels.size < @settings.levels { @levels.push(Level<P>.new(@weights(), @settings)) }
+  while @levels.size < @settings.levels {
+    invariant @levels.size >= old @levels.size
+      and every at, level in old @levels { identical(@levels[at], level) }
+
+    @levels.push(Level<P>.new(@weights(), @settings))
+  }
 
   var found = Leaders<P>.new(@settings.leaders)
   found.offer(playout)
   loop {
     invariant every level in @levels { level.leaders.are_genuine(@problem) }
-    invariant found.are_genuine(@problem)
+    invariant found.are_genuine(@problem) and found.reaches(old playout.sequence.score)
+    invariant @levels[0].rounds_left != 0
+    invariant every at, level in old @levels {
+      if at < @levels.size {
+        identical(@levels[at], level)
+      } else {
+        found.is_no_worse_than(level.leaders)
+      }
+    }
 
     edit lowest = @levels[@levels.size - 1]
     lowest.end_round(found, @settings)
@@ -110,6 +150,8 @@ pub fn Search.is_finished(self) -> Bool { @levels[0].rounds_left == 0 }
 // Returns the best sequence that any level has found so far, or none before the first playout.
 pub fn Search.best(self) -> read Sequence<P>? {
   claim if result is some(best) { problems.earns(@problem, best.moves, best.score) }
+  claim if result is some(best) { @has_nothing_above(best.score) }
+  claim (result is none) == @levels.all(level => level.leaders.ranked.is_empty())
 
   var best: read Sequence<P>? = none
   for level in @levels {
@@ -170,4 +212,18 @@ fn learn<P: Problem>(edit weights: Map<P.Key, F64>, from: Leaders<P>, settings: 
 // and play ends with the last one.
 pub fn replay<P: Problem>(problem: P, moves: [P.Move]) -> P.Score fails ReplayError {
   problems.replay(problem, moves)
+}
+
+// No level's leader is worse than it was. If a level has ended, the lowest that's left has a leader
+// that's at least as good.
+spec fn Search.keeps_the_best_of(self, earlier: Search<P>) -> Bool {
+  every at, level in earlier.levels {
+    @levels[min(at, @levels.size - 1)].leaders.is_no_worse_than(level.leaders)
+  }
+}
+
+spec fn Search.has_nothing_above(self, score: P.Score) -> Bool {
+  every level in @levels {
+    every leader in level.leaders.ranked { leader.sequence.score <= score }
+  }
 }
