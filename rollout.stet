@@ -100,6 +100,7 @@ pub fn Search.step(edit self, random: fn() -> Fraction) fails ScoreIsNan {
   claim if fails or (old self).is_finished() { identical(self, old self) }
   claim if succeeds and not (old self).is_finished() { @playouts == old @playouts + 1 }
   claim @keeps_the_best_of(old self)
+  claim if succeeds and not (old self).is_finished() { @only_learned_at_the_bottom(old self) }
 
   if @is_finished() { return }
   @record(playouts.play_out(@problem, @weights(), random))
@@ -111,13 +112,17 @@ fn Search.record(edit self, take playout: playouts.Playout<P>) {
   proved require not @is_finished()
   proved require problems.earns(@problem, playout.sequence.moves, playout.sequence.score)
   claim identical(@problem, old @problem) and @playouts == old @playouts + 1
-  claim @keeps_the_best_of(old self)
+  claim @keeps_the_best_of(old self) and @only_learned_at_the_bottom(old self)
   claim @levels[@levels.size - 1].leaders.reaches(old playout.sequence.score)
 
   @playouts += 1
   while @levels.size < @settings.levels {
     invariant @levels.size >= old @levels.size
       and every at, level in old @levels { identical(@levels[at], level) }
+
+    invariant every at in old @levels.size..@levels.size {
+      identical(@levels[at].weights, (old self).weights())
+    }
 
     @levels.push(Level<P>.new(@weights(), @settings))
   }
@@ -128,6 +133,10 @@ fn Search.record(edit self, take playout: playouts.Playout<P>) {
     invariant every level in @levels { level.leaders.are_genuine(@problem) }
     invariant found.are_genuine(@problem) and found.reaches(old playout.sequence.score)
     invariant @levels[0].rounds_left != 0
+    invariant every at in old @levels.size..@levels.size {
+      identical(@levels[at].weights, (old self).weights())
+    }
+
     invariant every at, level in old @levels {
       if at < @levels.size {
         identical(@levels[at], level)
@@ -192,6 +201,8 @@ fn Level.new(take weights: Map<P.Key, F64>, settings: Settings) -> Level<P> {
 }
 
 fn Level.end_round(edit self, take found: Leaders<P>, settings: Settings) {
+  claim identical(@weights, learned(old @weights, @leaders, settings))
+
   @leaders.merge(found)
   learn(edit @weights, @leaders, settings)
   @rounds_left -= 1
@@ -226,4 +237,27 @@ spec fn Search.has_nothing_above(self, score: P.Score) -> Bool {
   every level in @levels {
     every leader in level.leaders.ranked { leader.sequence.score <= score }
   }
+}
+
+// Every level above the lowest has exactly the weights that it had, and the lowest has its own,
+// nudged toward its own leaders. A level that has just begun had the weights of the one above.
+spec fn Search.only_learned_at_the_bottom(self, earlier: Search<P>) -> Bool {
+  every at, level in @levels {
+    had = earlier.levels[min(at, earlier.levels.size - 1)].weights
+    identical(
+      level.weights,
+      if at == @levels.size - 1 { learned(had, level.leaders, @settings) } else { had },
+    )
+  }
+}
+
+// A claim can't make a call that edits its argument, so it calls this.
+fn learned<P: Problem>(
+  weights: Map<P.Key, F64>,
+  from: Leaders<P>,
+  settings: Settings,
+) -> Map<P.Key, F64> {
+  var next = copy weights
+  learn(edit next, from, settings)
+  next
 }
