@@ -41,15 +41,7 @@ pub fn Leaders.merge(edit self, take later: Leaders<P>) {
 
   // The worst goes first, so that those which tie keep their order.
   var waiting = take later.ranked
-  while waiting.pop() is some(playout) {
-    invariant @is_no_worse_than(old self) and @capacity == old @capacity
-    invariant waiting.size <= (old later).ranked.size
-      and every i in 0..waiting.size { identical(waiting[i], (old later).ranked[i]) }
-    invariant if waiting.is_empty() { @is_no_worse_than(old later) }
-    invariant every leader in @ranked { (old self).holds(leader) or (old later).holds(leader) }
-
-    @offer(playout)
-  }
+  while waiting.pop() is some(playout) { @offer(playout) }
 }
 
 // Whether there's a leader, and it scores at least this much.

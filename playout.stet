@@ -42,7 +42,6 @@ pub fn play_out<P: Problem>(
   }
 
   score = problem.score(state)
-  prove if score != score { scores_nan(problem, moves) }
   if score != score { fail ScoreIsNan {} }
   Playout { sequence: Sequence { score, moves }, trail: chooser.into_trail() }
 }

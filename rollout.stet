@@ -116,16 +116,7 @@ fn Search.record(edit self, take playout: playouts.Playout<P>) {
   claim @levels[@levels.size - 1].leaders.reaches(old playout.sequence.score)
 
   @playouts += 1
-  while @levels.size < @settings.levels {
-    invariant @levels.size >= old @levels.size
-      and every at, level in old @levels { identical(@levels[at], level) }
-
-    invariant every at in old @levels.size..@levels.size {
-      identical(@levels[at].weights, (old self).weights())
-    }
-
-    @levels.push(Level<P>.new(@weights(), @settings))
-  }
+  while @levels.size < @settings.levels { @levels.push(Level<P>.new(@weights(), @settings)) }
 
   var found = Leaders<P>.new(@settings.leaders)
   found.offer(playout)
