@@ -51,12 +51,15 @@ pub type Search<P: Problem> {
 } where not levels.is_empty()
   // Every leader of every level is legal, ends the play, and has the right score.
   claim every level in @levels { level.leaders.are_genuine(@problem) }
+  claim every method { identical(@settings, old @settings) }
   // By the end, everything has been passed up to the top level.
   claim @levels[0].rounds_left != 0 or @levels.size == 1
 
 type Level<P: Problem> { weights: Map<P.Key, F64>, leaders: Leaders<P>, rounds_left: Int }
 
 pub fn Search.new(take problem: P, settings: Settings = Settings {}) -> Search<P> {
+  claim result.settings == settings
+
   Search { problem, settings, levels: [Level<P>.new(Map(), settings)] }
 }
 
@@ -67,6 +70,10 @@ pub fn Search.from_weights(
   take weights: Map<P.Key, F64>,
   settings: Settings = Settings {},
 ) -> Search<P> fails WeightIsNotFinite {
+  claim if succeeds {
+    result.settings == settings and identical(result.weights(), old weights)
+  }
+
   if weights.any((_, weight) => not weight.is_finite()) { fail WeightIsNotFinite {} }
   Search { problem, settings, levels: [Level<P>.new(weights, settings)] }
 }
@@ -167,6 +174,8 @@ pub fn Search.best(self) -> read Sequence<P>? {
 pub fn Search.leaders(self) -> List<Sequence<P>> {
   claim every leader in result { problems.earns(@problem, leader.moves, leader.score) }
   claim result.size <= @settings.leaders
+  claim result.is_empty() == @levels.all(level => level.leaders.ranked.is_empty())
+  claim result.is_empty() or @has_nothing_above(result[0].score)
   claim every j in 0..result.size {
     every i in 0..j {
       result[i].score >= result[j].score and result[i].moves != result[j].moves
