@@ -6,11 +6,11 @@ import ./tour { Tour }
 fn length_of(tour: Sequence<Tour>) -> Text { (-tour.score).to_fixed(2) }
 
 fn main() {
-  var search = Search(Tour.grid(6), Settings { leaders: 3, learn_from: :all_leaders })
-  var rng = random.new(1)
+  settings = Settings { levels: 3, rounds: 40, leaders: 3, learn_from: :all_leaders }
+  var search = Search(Tour.grid(6), settings), rng = random.new(1)
   while not search.is_finished() {
     search.step(() => rng.float())
-    if search.playouts % 2000 == 0 and search.best() is some(best) {
+    if search.playouts % 8000 == 0 and search.best() is some(best) {
       Console.print("after {search.playouts} playouts: {length_of(best)}")
     }
   }

@@ -34,6 +34,8 @@ pub Tour is Problem {
 // Returns a square grid of stops that are 1 apart. If the side is even, the shortest tour is as
 // long as there are stops.
 pub fn Tour.grid(side: Size) -> Tour {
+  require side >= 1
+
   Tour { stops: List.filled_by(side * side, n => Stop { x: F64(n % side), y: F64(n / side) }) }
 }
 
