@@ -16,3 +16,11 @@
 3. A lower level's learning never alters the weights held by the level above.
 4. The leaders are all different, come best first, and are no more than I asked for.
 5. Pausing changes nothing: the same random numbers give the same result, wherever I pause.
+
+## Other rules
+- Of two sequences with the same score, the one that was played most recently ranks first.
+- A playout draws one random number for each move that has an alternative, and none for a forced one.
+- A key that has no entry in the weights weighs 0. Only keys that were options in a sequence that was
+  learned from get an entry.
+- On a finished search, `step` does nothing, and `run` returns the best sequence again.
+- The learning rate is from 0 to 1e100, so that no weight can overflow.

@@ -11,6 +11,7 @@ import ./playout as playouts
 import ./policy
 import ./problem as problems
 
+// Your problem: its start, legal moves, keys and final score. README.md lists the members.
 pub trait Problem = problems.Problem
 pub type Sequence<P: Problem> = playouts.Sequence<P>
 pub type Count = leaders.Count
