@@ -85,9 +85,9 @@ scores NaN, `run` and `step` fail with `ScoreIsNan`, and that playout doesn't co
 - `leaders` returns different sequences, best first, and no more than were asked for.
 - A step that fails leaves the search as it was.
 
-The proofs are checked for a sample problem of which nothing is known but that its members return,
-and for the problems in demo/ and test/. They cover calls that return, so they don't show that a
-search ends or never panics.
+Each proof is checked for a sample problem whose members are unknown, for the demo's tour, or for
+both, and not for your own types. They cover calls that return, so they don't show that a search ends
+or never panics.
 
 ## What's only tested
 The chances of the moves, the arithmetic of a nudge, the number of playouts, how ties are broken, that

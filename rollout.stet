@@ -223,6 +223,11 @@ fn learn<P: Problem>(edit weights: Map<P.Key, F64>, from: Leaders<P>, settings: 
 // Plays the moves from the start, and returns their score. It fails unless each of them is legal
 // and play ends with the last one.
 pub fn replay<P: Problem>(problem: P, moves: [P.Move]) -> P.Score fails ReplayError {
+  claim succeeds == problems.is_complete(problem, moves)
+  claim if succeeds {
+    identical(result, problem.score(problems.state_after(problem, moves)))
+  }
+
   problems.replay(problem, moves)
 }
 
