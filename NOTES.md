@@ -6,6 +6,8 @@
   learns from its best leader alone. The others are passed up and reported as runners-up. With
   `learn_from: :all_leaders` it learns from all of them, which may make the better default.
 - **What makes two leaders distinct?** Here, any difference in their moves, including their order.
+  Moves are compared by `==`. If two sequences have equal moves and yet score differently, only the
+  better one is a leader.
 - **Does a pause have to outlive the process?** Here it doesn't. A paused search is a value in
   memory. Its weights are a plain Map, which a program can save and start a new search from.
 
@@ -14,7 +16,7 @@
 2. A level replaces its leader only with one that scores at least as well, so the best sequence
    that any playout found is never lost.
 3. A lower level's learning never alters the weights held by the level above.
-4. The leaders are all different, come best first, and are no more than I asked for.
+4. The leaders all have different moves, come best first, and are no more than I asked for.
 5. Pausing changes nothing: the same random numbers give the same result, wherever I pause.
 
 ## Other rules

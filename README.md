@@ -52,6 +52,11 @@ with `stet build demo/main.stet -o tmp/demo && tmp/demo`.
 The types of states, moves, keys and scores are yours, and are taken from those signatures. A move
 has to equal itself, so it mustn't hold a NaN.
 
+Moves are told apart by `==` alone, so equal moves should play alike. If they don't, as 0.0 and -0.0
+may not, every sequence that you get back still replays to its own score. But of two with equal moves
+only the better is kept as a leader, and `replay` accepts any move that equals a legal one, and plays
+the one that you gave it.
+
 ## The search
 | Call | What it does |
 |-|-|

@@ -12,7 +12,7 @@ pub type Leaders<P: Problem> { pub readonly capacity: Count, pub readonly ranked
   claim every j in 0..@ranked.size {
     every i in 0..j {
       @ranked[i].sequence.score >= @ranked[j].sequence.score
-        and @ranked[i].sequence != @ranked[j].sequence
+        and @ranked[i].sequence.moves != @ranked[j].sequence.moves
     }
   }
 
@@ -23,11 +23,13 @@ pub fn Leaders.offer(edit self, take playout: Playout<P>) {
   claim every leader in @ranked { identical(leader, old playout) or (old self).holds(leader) }
   claim @capacity == old @capacity
 
-  if @ranked.find_where(leader => leader.sequence == playout.sequence) is some(rank) {
+  score = playout.sequence.score
+  if @ranked.find_where(leader => leader.sequence.moves == playout.sequence.moves) is some(rank) {
+    // Equal moves can still score differently, as 0.0 and -0.0 may.
+    if @ranked[rank].sequence.score > score { return }
     _ = @ranked.remove(rank)
   }
 
-  score = playout.sequence.score
   rank = @ranked.find_where(leader => leader.sequence.score <= score) else @ranked.size
   @ranked.insert(rank, playout)
   @ranked.truncate(@capacity)

@@ -7,7 +7,7 @@
 pub trait Problem: Owned {
   type State: Copy + Owned
 
-  // A move has to equal itself, so it mustn't hold a NaN.
+  // A move has to equal itself, so it mustn't hold a NaN. Equal moves count as the same move.
   type Move: Equal + Copy + Owned
 
   // Moves with the same key share one weight, wherever they come up.
@@ -21,7 +21,7 @@ pub trait Problem: Owned {
   // Play ends when this is empty, which has to happen whichever moves are chosen.
   legal_moves(self, state: Self.State) -> List<Self.Move> uses nothing
 
-  // This is only called with one of the state's legal moves.
+  // This is only called with a move that equals one of the state's legal moves.
   play(self, edit state: Self.State, move: Self.Move) uses nothing
 
   // The state is the one before the move.
