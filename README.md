@@ -50,7 +50,7 @@ with `stet build demo/main.stet -o tmp/demo && tmp/demo`.
 | `score(state)` | Scores a final state, where higher is better. It can be an Int, a float or a tuple. Negate a cost. |
 
 The types of states, moves, keys and scores are yours, and are taken from those signatures. A move
-has to equal itself, so it mustn't hold a NaN.
+has to equal itself, so it mustn't hold a NaN. A search panics if it picks one that does.
 
 Moves are told apart by `==` alone, so equal moves should play alike. If they don't, as 0.0 and -0.0
 may not, every sequence that you get back still replays to its own score. But of two with equal moves

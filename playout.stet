@@ -37,6 +37,10 @@ pub fn play_out<P: Problem>(
     options = problem.legal_moves(state)
     if options.is_empty() { break }
     move = options[chooser.choose(options, option => problem.key(state, option), weights, random)]
+    if move != move {
+      panic("a move doesn't equal itself, so it couldn't be replayed")
+    }
+
     problem.play(edit state, move)
     moves.push(move)
   }

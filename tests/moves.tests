@@ -1,5 +1,7 @@
 // Moves whose == doesn't tell the whole story.
 import rollout { Problem, Search, Settings, replay }
+import sim
+import tasks
 
 // One move, which scores 1 / move. So 0.0 and -0.0 are equal, and play differently.
 data Reciprocal { divisors: List<F64> }
@@ -26,4 +28,34 @@ test "of two sequences with equal moves, only the one that scores more is a lead
 
   expect search.leaders().map(leader => leader.score) == [F64.infinity(), 1.0]
   expect search.leaders().all(leader => replay(problem, leader.moves) == leader.score)
+}
+
+// One forced move, which has no effect on the score.
+data Constant { move: F64 }
+
+Constant is Problem {
+  fn start(self) -> Bool { false }
+
+  fn legal_moves(self, has_moved: Bool) -> List<F64> {
+    if has_moved { [] } else { [@move] }
+  }
+
+  fn play(self, edit has_moved: Bool, _move: F64) { has_moved = true }
+  fn key(self, _has_moved: Bool, _move: F64) -> Int { 0 }
+  fn score(self, _has_moved: Bool) -> F64 { 7.0 }
+}
+
+fn best_alone(move: F64) -> F64 {
+  tasks.isolated(() => {
+    var search = Search(Constant { move }, Settings { rounds: 1 })
+    search.run(() => 0.5).score
+  })
+}
+
+test "a search panics at a NaN move, and doesn't return a sequence that replay refuses" {
+  nan = 0.0 / 0.0
+  sim.allow_panics(1)
+  expect replay(Constant { move: nan }, [nan]) fails :illegal_move(0)
+  expect best_alone(1.0) == 7.0
+  expect best_alone(nan) fails tasks.StopReport { .. }
 }

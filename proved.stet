@@ -1,0 +1,39 @@
+// This file is only here for its proofs. It has no `pub module` line, so users can't import it.
+import random
+import ./rollout { Problem, Search, Sequence, Settings }
+
+// The prover's own sample problem has tame moves and scores. This one has floats for both, so a
+// move or either part of a score can be NaN, and equal moves can play differently. Nothing is known
+// about its rules.
+pub data Unruly {
+  moves_after: fn([F64]) -> List<F64>,
+  key_after: fn([F64], F64) -> Int,
+  score_after: fn([F64]) -> (F64, F64),
+}
+
+pub Unruly is Problem {
+  fn start(self) -> List<F64> { [] }
+  fn legal_moves(self, played: List<F64>) -> List<F64> { @moves_after(played) }
+  fn play(self, edit played: List<F64>, move: F64) { played.push(move) }
+  fn key(self, played: List<F64>, move: F64) -> Int { @key_after(played, move) }
+  fn score(self, played: List<F64>) -> (F64, F64) { @score_after(played) }
+}
+
+// Calls every public function, so that each one's claims are proved for such a problem.
+pub fn use_everything(
+  problem: Unruly,
+  weights: Map<Int, F64>?,
+  settings: Settings,
+  edit rng: random.Rng,
+) -> List<Sequence<Unruly>> {
+  var search = if weights is some(start) {
+    Search.from_weights(problem, start, settings)
+  } else {
+    Search(problem, settings)
+  }
+
+  search.step(() => rng.float())
+  if search.best() is some(best) { _ = rollout.replay(problem, best.moves) }
+  _ = search.run(() => rng.float())
+  search.leaders()
+}
