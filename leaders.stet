@@ -19,6 +19,7 @@ pub type Leaders<P: Problem> { pub readonly capacity: Count, pub readonly ranked
 pub fn Leaders.new(capacity: Count) -> Leaders<P> { Leaders { capacity, ranked: [] } }
 
 pub fn Leaders.offer(edit self, take playout: Playout<P>) {
+  claim not @ranked.is_empty()
   claim @reaches(old playout.sequence.score) and @is_no_worse_than(old self)
   claim every leader in @ranked { identical(leader, old playout) or (old self).holds(leader) }
   claim @capacity == old @capacity
@@ -37,6 +38,7 @@ pub fn Leaders.offer(edit self, take playout: Playout<P>) {
 
 // Takes in leaders that were found later than these.
 pub fn Leaders.merge(edit self, take later: Leaders<P>) {
+  claim (old later).ranked.is_empty() or not @ranked.is_empty()
   claim @is_no_worse_than(old self) and @is_no_worse_than(old later)
   claim every leader in @ranked { (old self).holds(leader) or (old later).holds(leader) }
   claim @capacity == old @capacity

@@ -8,11 +8,21 @@ pub type Fraction = F64 where 0.0 <= it < 1.0
 // The upper limit is far too small to carry a finite weight over to infinity.
 pub type LearningRate = F64 where 0.0 <= it <= 1e100
 
+// Divides a rate into equal shares, and returns one of them.
+pub fn share_of(rate: LearningRate, shares: Size) -> LearningRate {
+  require shares >= 1
+  claim identical(result, rate / F64(shares))
+
+  prove 1.0 <= F64(shares) <= 1e18
+  rate / F64(shares)
+}
+
 // The choices that were made in one playout, so that learning from it needn't play it again.
 pub type Trail<K: Key + Copy + Owned> { keys: List<K> = [], choices: List<Choice> = [] }
+  where every at in 0..choices.size { choices[at].to <= keys.size }
 
 // The options were keys[from..to], and keys[chosen] was taken.
-type Choice { from: Size, to: Size, chosen: Size }
+type Choice { from: Size, to: Size, chosen: Size } where from <= chosen < to
 
 // Makes weighted random choices, and keeps a trail of them.
 pub type Chooser<K: Key + Copy + Owned> { trail: Trail<K> = Trail {}, odds: List<F64> = [] }
@@ -70,6 +80,8 @@ pub fn nudge<K: Key + Copy + Owned>(
 // Replaces each weight with its odds, and returns their total. The heaviest gets odds of 1, so that
 // nothing overflows and the total is never 0.
 fn weights_to_odds(edit values: [F64]) -> F64 {
+  require not values.is_empty()
+
   var heaviest = values[0], total = 0.0
   for weight in values {
     if weight > heaviest { heaviest = weight }

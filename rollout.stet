@@ -6,6 +6,9 @@
 
 pub module
 
+// A release has to prove every index, range and sum in the package.
+must only panic explicitly
+
 import ./leaders { Leaders }
 import ./playout as playouts
 import ./policy
@@ -49,14 +52,16 @@ pub type Search<P: Problem> {
   levels: List<Level<P>>,
   // How many have been made so far.
   pub readonly playouts: Int = 0,
-} where not levels.is_empty()
+}
+  where not levels.is_empty(),
+    // A level is dropped as soon as it ends, apart from the top one.
+    levels.size == 1 or every at in 0..levels.size { levels[at].rounds_left > 0 }
   // Every leader of every level is legal, ends the play, and has the right score.
   claim every level in @levels { level.leaders.are_genuine(@problem) }
   claim every method { identical(@settings, old @settings) }
-  // By the end, everything has been passed up to the top level.
-  claim @levels[0].rounds_left != 0 or @levels.size == 1
 
 type Level<P: Problem> { weights: Map<P.Key, F64>, leaders: Leaders<P>, rounds_left: Int }
+  where rounds_left >= 0, rounds_left > 0 or not leaders.ranked.is_empty()
 
 pub fn Search.new(take problem: P, settings: Settings = Settings {}) -> Search<P> {
   claim result.settings == settings
@@ -117,7 +122,7 @@ pub fn Search.step(edit self, random: fn() -> Fraction) fails ScoreIsNan {
 // Ends a round of the lowest level with this playout. If that was its last round, it ends one of
 // the level above, and so on.
 fn Search.record(edit self, take playout: playouts.Playout<P>) {
-  proved require not @is_finished()
+  require not @is_finished()
   proved require problems.earns(@problem, playout.sequence.moves, playout.sequence.score)
   claim identical(@problem, old @problem) and @playouts == old @playouts + 1
   claim @keeps_the_best_of(old self) and @only_learned_at_the_bottom(old self)
@@ -202,6 +207,7 @@ fn Level.new(take weights: Map<P.Key, F64>, settings: Settings) -> Level<P> {
 }
 
 fn Level.end_round(edit self, take found: Leaders<P>, settings: Settings) {
+  require @rounds_left > 0 and not found.ranked.is_empty()
   claim identical(@weights, learned(old @weights, @leaders, settings))
 
   @leaders.merge(found)
@@ -210,14 +216,15 @@ fn Level.end_round(edit self, take found: Leaders<P>, settings: Settings) {
 }
 
 fn learn<P: Problem>(edit weights: Map<P.Key, F64>, from: Leaders<P>, settings: Settings) {
+  require not from.ranked.is_empty()
+
   examples = match settings.learn_from {
     :best => from.ranked[..1]
     :all_leaders => from.ranked[..]
   }
 
-  for example in examples {
-    policy.nudge(edit weights, example.trail, settings.learning_rate / F64(examples.size))
-  }
+  rate = policy.share_of(settings.learning_rate, examples.size)
+  for example in examples { policy.nudge(edit weights, example.trail, rate) }
 }
 
 // Plays the moves from the start, and returns their score. It fails unless each of them is legal
@@ -250,10 +257,12 @@ spec fn Search.has_nothing_above(self, score: P.Score) -> Bool {
 spec fn Search.only_learned_at_the_bottom(self, earlier: Search<P>) -> Bool {
   every at, level in @levels {
     had = earlier.levels[min(at, earlier.levels.size - 1)].weights
-    identical(
-      level.weights,
-      if at == @levels.size - 1 { learned(had, level.leaders, @settings) } else { had },
-    )
+    if at < @levels.size - 1 {
+      identical(level.weights, had)
+    } else {
+      not level.leaders.ranked.is_empty()
+        and identical(level.weights, learned(had, level.leaders, @settings))
+    }
   }
 }
 
@@ -263,6 +272,8 @@ fn learned<P: Problem>(
   from: Leaders<P>,
   settings: Settings,
 ) -> Map<P.Key, F64> {
+  require not from.ranked.is_empty()
+
   var next = copy weights
   learn(edit next, from, settings)
   next
