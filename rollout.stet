@@ -9,6 +9,8 @@ pub module
 // A release has to prove every index, range and sum in the package.
 must only panic explicitly
 
+part proofs/counting
+
 import ./leaders { Leaders }
 import ./playout as playouts
 import ./policy
@@ -59,12 +61,15 @@ pub type Search<P: Problem> {
   // Every leader of every level is legal, ends the play, and has the right score.
   claim every level in @levels { level.leaders.are_genuine(@problem) }
   claim every method { identical(@settings, old @settings) }
+  // The rounds that the levels have ended account for every playout.
+  claim @levels.size <= @settings.levels
+  claim @playouts == playouts_behind(@levels, @settings)
 
 type Level<P: Problem> { weights: Map<P.Key, F64>, leaders: Leaders<P>, rounds_left: Int }
   where rounds_left >= 0, rounds_left > 0 or not leaders.ranked.is_empty()
 
 pub fn Search.new(take problem: P, settings: Settings = Settings {}) -> Search<P> {
-  claim result.settings == settings
+  claim result.settings == settings and result.playouts == 0
 
   Search { problem, settings, levels: [Level<P>.new(Map(), settings)] }
 }
@@ -77,7 +82,9 @@ pub fn Search.from_weights(
   settings: Settings = Settings {},
 ) -> Search<P> fails WeightIsNotFinite {
   claim if succeeds {
-    result.settings == settings and identical(result.weights(), old weights)
+    result.settings == settings
+      and result.playouts == 0
+      and identical(result.weights(), old weights)
   }
 
   if weights.any((_, weight) => not weight.is_finite()) { fail WeightIsNotFinite {} }
@@ -87,6 +94,7 @@ pub fn Search.from_weights(
 // Makes all of the remaining playouts, and returns the best sequence.
 pub fn Search.run(edit self, random: fn() -> Fraction) -> Sequence<P> fails ScoreIsNan {
   claim identical(@problem, old @problem)
+  claim if succeeds { @playouts == @settings.total_playouts() }
   claim if succeeds {
     @is_finished() and problems.earns(@problem, result.moves, result.score)
   }
@@ -96,6 +104,7 @@ pub fn Search.run(edit self, random: fn() -> Fraction) -> Sequence<P> fails Scor
   }
 
   while not @is_finished() {
+    decreases @settings.total_playouts() - @playouts
     invariant every earlier in old @levels {
       any level in @levels { level.leaders.is_no_worse_than(earlier.leaders) }
     }
@@ -129,7 +138,12 @@ fn Search.record(edit self, take playout: playouts.Playout<P>) {
   claim @levels[@levels.size - 1].leaders.reaches(old playout.sequence.score)
 
   @playouts += 1
-  while @levels.size < @settings.levels { @levels.push(Level<P>.new(@weights(), @settings)) }
+  while @levels.size < @settings.levels {
+    invariant old @playouts == playouts_behind(@levels, @settings)
+
+    @levels.push(Level<P>.new(@levels[@levels.size - 1].weights, @settings))
+    proof a_new_level_adds_nothing(@levels, @settings)
+  }
 
   var found = Leaders<P>.new(@settings.leaders)
   found.offer(playout)
@@ -137,6 +151,8 @@ fn Search.record(edit self, take playout: playouts.Playout<P>) {
     invariant every level in @levels { level.leaders.are_genuine(@problem) }
     invariant found.are_genuine(@problem) and found.reaches(old playout.sequence.score)
     invariant @levels[0].rounds_left != 0
+    invariant @playouts
+      == playouts_behind(@levels, @settings) + playouts_per_round(@settings, @levels.size)
     invariant every at in old @levels.size..@levels.size {
       identical(@levels[at].weights, (old self).weights())
     }
@@ -149,16 +165,25 @@ fn Search.record(edit self, take playout: playouts.Playout<P>) {
       }
     }
 
+    spec before = @levels
     edit lowest = @levels[@levels.size - 1]
     lowest.end_round(found, @settings)
+    proof a_round_adds_its_playouts(before, @levels, @settings)
     if lowest.rounds_left > 0 or @levels.size == 1 { return }
 
     // Only its leaders go up. Its weights are dropped.
+    proof an_ended_level_is_one_round_above(@levels, @settings)
     found = @levels.remove(@levels.size - 1).leaders
   }
 }
 
-pub fn Search.is_finished(self) -> Bool { @levels[0].rounds_left == 0 }
+pub fn Search.is_finished(self) -> Bool {
+  spec total = @settings.total_playouts()
+  claim if result { @playouts == total } else { @playouts < total }
+
+  proof only_the_end_has_every_playout(@levels, @settings)
+  @levels[0].rounds_left == 0
+}
 
 // Returns the best sequence that any level has found so far, or none before the first playout.
 pub fn Search.best(self) -> read Sequence<P>? {
@@ -278,3 +303,5 @@ fn learned<P: Problem>(
   learn(edit next, from, settings)
   next
 }
+
+spec fn Settings.total_playouts(self) -> Int { @rounds.power(@levels) }
