@@ -1,6 +1,7 @@
 // This file is only here for its proofs. It has no `pub module` line, so users can't import it.
 import random
-import ./rollout { Problem, Search, Sequence, Settings }
+import ./policy { Chooser }
+import ./rollout { Fraction, Problem, Search, Sequence, Settings }
 
 // The prover's own sample problem has tame moves and scores. This one has floats for both, so a
 // move or either part of a score can be NaN, and equal moves can play differently. Nothing is known
@@ -36,4 +37,32 @@ pub fn use_everything(
   if search.best() is some(best) { _ = rollout.replay(problem, best.moves) }
   _ = search.run(() => rng.float())
   search.leaders()
+}
+
+// `run` does just what `step` would if it were called until the end, from any point in a search. So
+// it can't matter how many steps come first.
+fn run_at_once(edit search: Search<Unruly>, random: pure fn() -> Fraction) {
+  claim same as step_to_the_end
+
+  _ = search.run(random)
+}
+
+fn step_to_the_end(edit search: Search<Unruly>, random: pure fn() -> Fraction) {
+  while not search.is_finished() { search.step(random) }
+}
+
+// `same as` can't compare functions whose closure edits something, as a generator's does. So that
+// proof is for a random number that can be any one, but never changes. tests/pause.tests varies it.
+pub fn run_on_one_number(edit search: Search<Unruly>, number: Fraction) {
+  run_at_once(edit search, () => number)
+}
+
+// Each choice is steered by the weights that the search reports. A claim can only read that
+// argument for a problem that it names, so this one can't go on `step`.
+pub fn step_once(edit search: Search<Unruly>, edit rng: random.Rng) {
+  claim before Chooser<Int>.choose<F64>(_, _, _, weights, _) {
+    identical(weights, (old search).weights())
+  }
+
+  search.step(() => rng.float())
 }

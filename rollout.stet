@@ -95,6 +95,8 @@ pub fn Search.from_weights(
 pub fn Search.run(edit self, random: fn() -> Fraction) -> Sequence<P> fails ScoreIsNan {
   claim identical(@problem, old @problem)
   claim if succeeds { @playouts == @settings.total_playouts() }
+  claim if succeeds { Search.step.calls.size == @playouts - old @playouts }
+  claim if succeeds { @best() is some(best) and identical(result, best) }
   claim if succeeds {
     @is_finished() and problems.earns(@problem, result.moves, result.score)
   }
@@ -121,6 +123,7 @@ pub fn Search.step(edit self, random: fn() -> Fraction) fails ScoreIsNan {
   claim identical(@problem, old @problem)
   claim if fails or (old self).is_finished() { identical(self, old self) }
   claim if succeeds and not (old self).is_finished() { @playouts == old @playouts + 1 }
+  claim playouts.play_out.calls.size == if (old self).is_finished() { 0 } else { 1 }
   claim @keeps_the_best_of(old self)
   claim if succeeds and not (old self).is_finished() { @only_learned_at_the_bottom(old self) }
 
@@ -189,6 +192,10 @@ pub fn Search.is_finished(self) -> Bool {
 pub fn Search.best(self) -> read Sequence<P>? {
   claim if result is some(best) { problems.earns(@problem, best.moves, best.score) }
   claim if result is some(best) { @has_nothing_above(best.score) }
+  claim if @is_finished() {
+    result is some(best) and identical(best, @levels[0].leaders.ranked[0].sequence)
+  }
+
   claim (result is none) == @levels.all(level => level.leaders.ranked.is_empty())
 
   var best: read Sequence<P>? = none
@@ -233,7 +240,7 @@ fn Level.new(take weights: Map<P.Key, F64>, settings: Settings) -> Level<P> {
 
 fn Level.end_round(edit self, take found: Leaders<P>, settings: Settings) {
   require @rounds_left > 0 and not found.ranked.is_empty()
-  claim identical(@weights, learned(old @weights, @leaders, settings))
+  claim is_learned(@weights, old @weights, @leaders, settings)
 
   @leaders.merge(found)
   learn(edit @weights, @leaders, settings)
@@ -242,6 +249,7 @@ fn Level.end_round(edit self, take found: Leaders<P>, settings: Settings) {
 
 fn learn<P: Problem>(edit weights: Map<P.Key, F64>, from: Leaders<P>, settings: Settings) {
   require not from.ranked.is_empty()
+  claim is_learned(weights, old weights, from, settings)
 
   examples = match settings.learn_from {
     :best => from.ranked[..1]
@@ -249,7 +257,15 @@ fn learn<P: Problem>(edit weights: Map<P.Key, F64>, from: Leaders<P>, settings: 
   }
 
   rate = policy.share_of(settings.learning_rate, examples.size)
-  for example in examples { policy.nudge(edit weights, example.trail, rate) }
+  for at, example in examples {
+    invariant identical(weights, nudged_toward<P>.given(old weights, examples, rate).after(at).next)
+
+    policy.nudge(edit weights, example.trail, rate)
+  }
+
+  prove nudged_toward<P>.given(old weights, examples, rate).passes() == examples.size
+  prove identical(weights, nudged_toward(old weights, examples, rate))
+  prove if examples.size == 1 { identical(rate, settings.learning_rate) }
 }
 
 // Plays the moves from the start, and returns their score. It fails unless each of them is legal
@@ -285,22 +301,37 @@ spec fn Search.only_learned_at_the_bottom(self, earlier: Search<P>) -> Bool {
     if at < @levels.size - 1 {
       identical(level.weights, had)
     } else {
-      not level.leaders.ranked.is_empty()
-        and identical(level.weights, learned(had, level.leaders, @settings))
+      is_learned(level.weights, had, level.leaders, @settings)
     }
   }
 }
 
-// A claim can't make a call that edits its argument, so it calls this.
-fn learned<P: Problem>(
+// Whether the weights are those that a level had, after learning from its leaders. The best leader
+// gets the whole rate, or else each of them gets an equal share.
+spec fn is_learned<P: Problem>(
   weights: Map<P.Key, F64>,
+  had: Map<P.Key, F64>,
   from: Leaders<P>,
   settings: Settings,
-) -> Map<P.Key, F64> {
-  require not from.ranked.is_empty()
+) -> Bool {
+  opaque
 
+  if from.ranked.is_empty() { return false }
+  identical(weights, match settings.learn_from {
+    :best => nudged_toward(had, from.ranked[..1], settings.learning_rate)
+    :all_leaders =>
+      nudged_toward(had, from.ranked, policy.share_of(settings.learning_rate, from.ranked.size))
+  })
+}
+
+// The weights after one nudge toward each of these playouts in turn. Only claims use this.
+fn nudged_toward<P: Problem>(
+  weights: Map<P.Key, F64>,
+  examples: [playouts.Playout<P>],
+  rate: LearningRate,
+) -> Map<P.Key, F64> {
   var next = copy weights
-  learn(edit next, from, settings)
+  for example in examples { policy.nudge(edit next, example.trail, rate) }
   next
 }
 

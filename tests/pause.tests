@@ -1,5 +1,5 @@
 import random
-import rollout { ScoreIsNan, Search, Settings, replay }
+import rollout { Fraction, LearnFrom, ScoreIsNan, Search, Settings, replay }
 import ./puzzles { Knapsack, Lottery, picnic }
 
 const settings = Settings { levels: 3, rounds: 3, leaders: 2 }
@@ -25,6 +25,42 @@ test "pausing changes nothing, and a copy carries on by itself" (
 
   expect paused.run(() => rng.float()) == best
   expect paused.leaders() == whole.leaders() and paused.weights() == whole.weights()
+}
+
+type Few = Int where 1 <= it <= 3
+
+test "run draws the same numbers as steps do, and leaves the same search, from any pause" (
+  knapsack: Knapsack,
+  levels: Few,
+  rounds: Few,
+  learn_from: LearnFrom,
+  seed: u32,
+) {
+  start = Search(knapsack, Settings { levels, rounds, leaders: 2, learn_from })
+  var stepped = copy start, rng = random.new(seed), pauses = [(start, rng)].list()
+  while not stepped.is_finished() {
+    stepped.step(() => rng.float())
+    pauses.push((stepped, rng))
+  }
+
+  next = rng.next()
+  for (paused, paused_rng) in pauses {
+    var search = copy paused, search_rng = copy paused_rng
+    expect search.run(() => search_rng.float()) == stepped.best()
+    expect search == stepped and search_rng.next() == next
+  }
+}
+
+test "run stops at a NaN just where steps do" (numbers: List<Fraction>) {
+  var stepped = Search(Lottery { prizes: [1.0, 2.0, 3.0, 0.0 / 0.0] }, settings)
+  var search = copy stepped, for_steps = copy numbers, for_run = copy numbers
+  while not stepped.is_finished() {
+    stepped.step(() => for_steps.pop() else 0.0) catch _ { break }
+  }
+
+  expect (search.run(() => for_run.pop() else 0.0) succeeds) == stepped.is_finished()
+  expect for_run == for_steps and search.playouts == stepped.playouts
+  expect search.leaders() == stepped.leaders() and search.weights() == stepped.weights()
 }
 
 test "at every pause the best replays, and is no worse than before" (
