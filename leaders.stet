@@ -1,6 +1,8 @@
 // Keeps the best few different playouts.
 
-import ./playout { Playout }
+part proofs/runners_up
+
+import ./playout { Playout, Sequence }
 import ./problem { Problem, earns }
 
 pub type Count = Int where it >= 1
@@ -23,6 +25,18 @@ pub fn Leaders.offer(edit self, take playout: Playout<P>) {
   claim @reaches(old playout.sequence.score) and @is_no_worse_than(old self)
   claim every leader in @ranked { identical(leader, old playout) or (old self).holds(leader) }
   claim @capacity == old @capacity
+  claim @accounts_for(old playout.sequence)
+  claim every sequence: Sequence<P> {
+    if (old self).accounts_for(sequence) { @accounts_for(sequence) }
+  }
+
+  // A tie goes to the newcomer.
+  claim if (old self).ranked.first() is some(first)
+      and first.sequence.score > old playout.sequence.score {
+    identical(@ranked[0], first)
+  } else {
+    identical(@ranked[0], old playout)
+  }
 
   score = playout.sequence.score
   if @ranked.find_where(leader => leader.sequence.moves == playout.sequence.moves) is some(rank) {
@@ -42,10 +56,27 @@ pub fn Leaders.merge(edit self, take later: Leaders<P>) {
   claim @is_no_worse_than(old self) and @is_no_worse_than(old later)
   claim every leader in @ranked { (old self).holds(leader) or (old later).holds(leader) }
   claim @capacity == old @capacity
+  claim every sequence: Sequence<P> {
+    if (old self).accounts_for(sequence) { @accounts_for(sequence) }
+  }
+
+  claim every leader in (old later).ranked { @accounts_for(leader.sequence) }
+  claim if (old later).capacity == @capacity {
+    every sequence: Sequence<P> {
+      if (old later).accounts_for(sequence) { @accounts_for(sequence) }
+    }
+  }
 
   // The worst goes first, so that those which tie keep their order.
   var waiting = take later.ranked
   while waiting.pop() is some(playout) { @offer(playout) }
+  prove every sequence: Sequence<P> {
+    if (old later).capacity == @capacity and (old later).accounts_for(sequence) {
+      @accounts_for(sequence)
+    }
+  } by {
+    accounting_carries_over(old later, self, sequence)
+  }
 }
 
 // Whether there's a leader, and it scores at least this much.
@@ -63,4 +94,12 @@ pub spec fn Leaders.holds(self, playout: Playout<P>) -> Bool {
 
 pub spec fn Leaders.are_genuine(self, problem: P) -> Bool {
   every leader in @ranked { earns(problem, leader.sequence.moves, leader.sequence.score) }
+}
+
+// Whether there's a good reason if the sequence isn't a leader. Either one has the same moves and
+// scores as much, or there's no room and all of them do.
+pub spec fn Leaders.accounts_for(self, sequence: Sequence<P>) -> Bool {
+  (any leader in @ranked {
+    leader.sequence.moves == sequence.moves and leader.sequence.score >= sequence.score
+  }) or (@ranked.size == @capacity and @ranked[@ranked.size - 1].sequence.score >= sequence.score)
 }

@@ -12,6 +12,7 @@ pub type Playout<P: Problem> {
 }
   // The score isn't NaN, so it can be ranked.
   claim @sequence.score == @sequence.score
+  claim @sequence.moves == @sequence.moves
 
 // A NaN is neither better nor worse than any other score, so a leader that had one would stay.
 pub data ScoreIsNan {}

@@ -54,6 +54,8 @@ pub type Search<P: Problem> {
   levels: List<Level<P>>,
   // How many have been made so far.
   pub readonly playouts: Int = 0,
+  // What each of them played. Only claims can read this, and it takes no memory.
+  played: ProofOnly<List<Sequence<P>>> = proof_only([]),
 }
   where not levels.is_empty(),
     // A level is dropped as soon as it ends, apart from the top one.
@@ -63,7 +65,12 @@ pub type Search<P: Problem> {
   claim every method { identical(@settings, old @settings) }
   // The rounds that the levels have ended account for every playout.
   claim @levels.size <= @settings.levels
-  claim @playouts == playouts_behind(@levels, @settings)
+  claim @playouts == playouts_behind(@levels, @settings) and @played.size == @playouts
+  // Nothing that was played is dropped, unless some level has leaders that make it unnecessary.
+  claim every level in @levels { level.leaders.capacity == @settings.leaders }
+  claim every sequence in @played {
+    any level in @levels { level.leaders.accounts_for(sequence) }
+  }
 
 type Level<P: Problem> { weights: Map<P.Key, F64>, leaders: Leaders<P>, rounds_left: Int }
   where rounds_left >= 0, rounds_left > 0 or not leaders.ranked.is_empty()
@@ -96,6 +103,10 @@ pub fn Search.run(edit self, random: fn() -> Fraction) -> Sequence<P> fails Scor
   claim identical(@problem, old @problem)
   claim if succeeds { @playouts == @settings.total_playouts() }
   claim if succeeds { Search.step.calls.size == @playouts - old @playouts }
+  claim if succeeds {
+    every sequence in @played { result.score >= sequence.score }
+  }
+
   claim if succeeds { @best() is some(best) and identical(result, best) }
   claim if succeeds {
     @is_finished() and problems.earns(@problem, result.moves, result.score)
@@ -139,8 +150,10 @@ fn Search.record(edit self, take playout: playouts.Playout<P>) {
   claim identical(@problem, old @problem) and @playouts == old @playouts + 1
   claim @keeps_the_best_of(old self) and @only_learned_at_the_bottom(old self)
   claim @levels[@levels.size - 1].leaders.reaches(old playout.sequence.score)
+  claim identical(@played, old @played + [old playout.sequence])
 
   @playouts += 1
+  @played = proof_only(@played + [playout.sequence])
   while @levels.size < @settings.levels {
     invariant old @playouts == playouts_behind(@levels, @settings)
 
@@ -154,6 +167,16 @@ fn Search.record(edit self, take playout: playouts.Playout<P>) {
     invariant every level in @levels { level.leaders.are_genuine(@problem) }
     invariant found.are_genuine(@problem) and found.reaches(old playout.sequence.score)
     invariant @levels[0].rounds_left != 0
+    invariant every level in @levels { level.leaders.capacity == @settings.leaders }
+    invariant found.capacity == @settings.leaders and found.accounts_for(old playout.sequence)
+    invariant every at, level in old @levels {
+      every sequence in old @played {
+        if at >= @levels.size and level.leaders.accounts_for(sequence) {
+          found.accounts_for(sequence)
+        }
+      }
+    }
+
     invariant @playouts
       == playouts_behind(@levels, @settings) + playouts_per_round(@settings, @levels.size)
     invariant every at in old @levels.size..@levels.size {
@@ -196,6 +219,7 @@ pub fn Search.best(self) -> read Sequence<P>? {
     result is some(best) and identical(best, @levels[0].leaders.ranked[0].sequence)
   }
 
+  claim every sequence in @played { result is some(best) and best.score >= sequence.score }
   claim (result is none) == @levels.all(level => level.leaders.ranked.is_empty())
 
   var best: read Sequence<P>? = none
@@ -214,6 +238,14 @@ pub fn Search.leaders(self) -> List<Sequence<P>> {
   claim result.size <= @settings.leaders
   claim result.is_empty() == @levels.all(level => level.leaders.ranked.is_empty())
   claim result.is_empty() or @has_nothing_above(result[0].score)
+
+  // They're the best of all that were played.
+  claim every sequence in @played {
+    (any leader in result {
+      leader.moves == sequence.moves and leader.score >= sequence.score
+    }) or (result.size == @settings.leaders and result[result.size - 1].score >= sequence.score)
+  }
+
   claim every j in 0..result.size {
     every i in 0..j {
       result[i].score >= result[j].score and result[i].moves != result[j].moves
@@ -221,8 +253,16 @@ pub fn Search.leaders(self) -> List<Sequence<P>> {
   }
 
   var overall = Leaders<P>.new(@settings.leaders)
-  for level in @levels {
+  for at, level in @levels {
     invariant overall.are_genuine(@problem) and overall.capacity == @settings.leaders
+    invariant every above in 0..at { overall.is_no_worse_than(@levels[above].leaders) }
+    invariant overall.ranked.is_empty()
+      or any above in 0..at { not @levels[above].leaders.ranked.is_empty() }
+    invariant every above in 0..at {
+      every sequence in @played {
+        if @levels[above].leaders.accounts_for(sequence) { overall.accounts_for(sequence) }
+      }
+    }
 
     overall.merge(level.leaders)
   }

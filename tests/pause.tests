@@ -47,7 +47,8 @@ test "run draws the same numbers as steps do, and leaves the same search, from a
   for (paused, paused_rng) in pauses {
     var search = copy paused, search_rng = copy paused_rng
     expect search.run(() => search_rng.float()) == stepped.best()
-    expect search == stepped and search_rng.next() == next
+    expect search.playouts == stepped.playouts and search_rng.next() == next
+    expect search.leaders() == stepped.leaders() and search.weights() == stepped.weights()
   }
 }
 
