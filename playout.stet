@@ -10,9 +10,8 @@ pub type Playout<P: Problem> {
   pub readonly sequence: Sequence<P>,
   pub readonly trail: Trail<P.Key>,
 }
-  // The score isn't NaN, so it can be ranked.
-  claim @sequence.score == @sequence.score
-  claim @sequence.moves == @sequence.moves
+  // Neither part holds a NaN, so it can be ranked and told from others.
+  claim @sequence.score == @sequence.score and @sequence.moves == @sequence.moves
 
 // A NaN is neither better nor worse than any other score, so a leader that had one would stay.
 pub data ScoreIsNan {}
@@ -27,9 +26,7 @@ pub fn play_out<P: Problem>(
   random: fn() -> Fraction,
 ) -> Playout<P> fails ScoreIsNan {
   claim if succeeds { earns(problem, result.sequence.moves, result.sequence.score) }
-  claim if fails {
-    any moves: List<P.Move> { scores_nan(problem, moves) }
-  }
+  claim if fails { can_score_nan(problem) }
 
   var state = problem.start(), moves = List<P.Move>(), chooser = Chooser<P.Key>.new()
   loop {
@@ -49,6 +46,10 @@ pub fn play_out<P: Problem>(
   score = problem.score(state)
   if score != score { fail ScoreIsNan {} }
   Playout { sequence: Sequence { score, moves }, trail: chooser.into_trail() }
+}
+
+pub spec fn can_score_nan<P: Problem>(problem: P) -> Bool {
+  any moves: List<P.Move> { scores_nan(problem, moves) }
 }
 
 spec fn scores_nan<P: Problem>(problem: P, moves: [P.Move]) -> Bool {

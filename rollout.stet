@@ -76,7 +76,7 @@ type Level<P: Problem> { weights: Map<P.Key, F64>, leaders: Leaders<P>, rounds_l
   where rounds_left >= 0, rounds_left > 0 or not leaders.ranked.is_empty()
 
 pub fn Search.new(take problem: P, settings: Settings = Settings {}) -> Search<P> {
-  claim result.settings == settings and result.playouts == 0
+  claim result.settings == settings and result.playouts == 0 and result.weights().is_empty()
 
   Search { problem, settings, levels: [Level<P>.new(Map(), settings)] }
 }
@@ -88,6 +88,7 @@ pub fn Search.from_weights(
   take weights: Map<P.Key, F64>,
   settings: Settings = Settings {},
 ) -> Search<P> fails WeightIsNotFinite {
+  claim succeeds == every _, weight in old weights { weight.is_finite() }
   claim if succeeds {
     result.settings == settings
       and result.playouts == 0
@@ -101,6 +102,7 @@ pub fn Search.from_weights(
 // Makes all of the remaining playouts, and returns the best sequence.
 pub fn Search.run(edit self, random: fn() -> Fraction) -> Sequence<P> fails ScoreIsNan {
   claim identical(@problem, old @problem)
+  claim if fails { playouts.can_score_nan(@problem) }
   claim if succeeds { @playouts == @settings.total_playouts() }
   claim if succeeds { Search.step.calls.size == @playouts - old @playouts }
   claim if succeeds {
@@ -132,6 +134,7 @@ pub fn Search.run(edit self, random: fn() -> Fraction) -> Sequence<P> fails Scor
 // left as it was.
 pub fn Search.step(edit self, random: fn() -> Fraction) fails ScoreIsNan {
   claim identical(@problem, old @problem)
+  claim if fails { playouts.can_score_nan(@problem) }
   claim if fails or (old self).is_finished() { identical(self, old self) }
   claim if succeeds and not (old self).is_finished() { @playouts == old @playouts + 1 }
   claim playouts.play_out.calls.size == if (old self).is_finished() { 0 } else { 1 }
