@@ -35,10 +35,7 @@ pub fn play_out<P: Problem>(
     options = problem.legal_moves(state)
     if options.is_empty() { break }
     move = options[chooser.choose(options, option => problem.key(state, option), weights, random)]
-    if move != move {
-      panic("a move doesn't equal itself, so it couldn't be replayed")
-    }
-
+    if move != move { move_is_not_itself() }
     problem.play(edit state, move)
     moves.push(move)
   }
@@ -47,6 +44,13 @@ pub fn play_out<P: Problem>(
   if score != score { fail ScoreIsNan {} }
   Playout { sequence: Sequence { score, moves }, trail: chooser.into_trail() }
 }
+
+// The package's only two panics. They have names so that proved.stet can rule out all others.
+pub fn move_is_not_itself() -> never {
+  panic("a move doesn't equal itself, so it couldn't be replayed")
+}
+
+pub fn too_many_to_count() -> never { panic("a search has made 2^63 playouts") }
 
 pub spec fn can_score_nan<P: Problem>(problem: P) -> Bool {
   any moves: List<P.Move> { scores_nan(problem, moves) }

@@ -1,23 +1,31 @@
 // This file is only here for its proofs. It has no `pub module` line, so users can't import it.
-import random
+import ./playout
 import ./policy { Chooser }
 import ./rollout { Fraction, Problem, Search, Sequence, Settings }
 
 // The prover's own sample problem has tame moves and scores. This one has floats for both, so a
-// move or either part of a score can be NaN, and equal moves can play differently. Nothing is known
-// about its rules.
+// move or either part of a score can be NaN, and equal moves can play differently. Its rules are
+// tables that can hold anything, and all that's known is that play ends.
 pub data Unruly {
-  moves_after: fn([F64]) -> List<F64>,
-  key_after: fn([F64], F64) -> Int,
-  score_after: fn([F64]) -> (F64, F64),
+  most_moves: Size,
+  moves: Map<Played, List<F64>>,
+  keys: Map<(Played, u64), Int>,
+  scores: Map<Played, (F64, F64)>,
 }
 
+// The bits of each move so far.
+pub type Played = List<u64>
+
 pub Unruly is Problem {
-  fn start(self) -> List<F64> { [] }
-  fn legal_moves(self, played: List<F64>) -> List<F64> { @moves_after(played) }
-  fn play(self, edit played: List<F64>, move: F64) { played.push(move) }
-  fn key(self, played: List<F64>, move: F64) -> Int { @key_after(played, move) }
-  fn score(self, played: List<F64>) -> (F64, F64) { @score_after(played) }
+  fn start(self) -> Played { [] }
+
+  fn legal_moves(self, played: Played) -> List<F64> {
+    if played.size < @most_moves { @moves.get(played) else [] } else { [] }
+  }
+
+  fn play(self, edit played: Played, move: F64) { played.push(move.bits()) }
+  fn key(self, played: Played, move: F64) -> Int { @keys.get((played, move.bits())) else 0 }
+  fn score(self, played: Played) -> (F64, F64) { @scores.get(played) else (0.0, 0.0) }
 }
 
 // Calls every public function, so that each one's claims are proved for such a problem.
@@ -25,17 +33,20 @@ pub fn use_everything(
   problem: Unruly,
   weights: Map<Int, F64>?,
   settings: Settings,
-  edit rng: random.Rng,
+  edit numbers: List<Fraction>,
 ) -> List<Sequence<Unruly>> {
+  claim terminates
+  claim never panics except [playout.move_is_not_itself, playout.too_many_to_count]
+
   var search = if weights is some(start) {
     Search.from_weights(problem, start, settings)
   } else {
     Search(problem, settings)
   }
 
-  search.step(() => rng.float())
+  search.step(() => numbers.pop() else 0.0)
   if search.best() is some(best) { _ = rollout.replay(problem, best.moves) }
-  _ = search.run(() => rng.float())
+  _ = search.run(() => numbers.pop() else 0.0)
   search.leaders()
 }
 
@@ -57,12 +68,14 @@ pub fn run_on_one_number(edit search: Search<Unruly>, number: Fraction) {
   run_at_once(edit search, () => number)
 }
 
-// Each choice is steered by the weights that the search reports. A claim can only read that
-// argument for a problem that it names, so this one can't go on `step`.
-pub fn step_once(edit search: Search<Unruly>, edit rng: random.Rng) {
+// A step makes one playout, and each of its choices is steered by the weights that the search
+// reported. Claims about calls have to stay here, since `stet add` can't check one on `step`
+// itself.
+pub fn step_once(edit search: Search<Unruly>, edit numbers: List<Fraction>) {
+  claim playout.play_out.calls.size == if (old search).is_finished() { 0 } else { 1 }
   claim before Chooser<Int>.choose<F64>(_, _, _, weights, _) {
     identical(weights, (old search).weights())
   }
 
-  search.step(() => rng.float())
+  search.step(() => numbers.pop() else 0.0)
 }

@@ -104,7 +104,6 @@ pub fn Search.run(edit self, random: fn() -> Fraction) -> Sequence<P> fails Scor
   claim identical(@problem, old @problem)
   claim if fails { playouts.can_score_nan(@problem) }
   claim if succeeds { @playouts == @settings.total_playouts() }
-  claim if succeeds { Search.step.calls.size == @playouts - old @playouts }
   claim if succeeds {
     every sequence in @played { result.score >= sequence.score }
   }
@@ -119,7 +118,8 @@ pub fn Search.run(edit self, random: fn() -> Fraction) -> Sequence<P> fails Scor
   }
 
   while not @is_finished() {
-    decreases @settings.total_playouts() - @playouts
+    // The true limit is rounds^levels, but a user's build can check this one without any claims.
+    decreases Int.max_value() - @playouts
     invariant every earlier in old @levels {
       any level in @levels { level.leaders.is_no_worse_than(earlier.leaders) }
     }
@@ -137,7 +137,6 @@ pub fn Search.step(edit self, random: fn() -> Fraction) fails ScoreIsNan {
   claim if fails { playouts.can_score_nan(@problem) }
   claim if fails or (old self).is_finished() { identical(self, old self) }
   claim if succeeds and not (old self).is_finished() { @playouts == old @playouts + 1 }
-  claim playouts.play_out.calls.size == if (old self).is_finished() { 0 } else { 1 }
   claim @keeps_the_best_of(old self)
   claim if succeeds and not (old self).is_finished() { @only_learned_at_the_bottom(old self) }
 
@@ -155,7 +154,7 @@ fn Search.record(edit self, take playout: playouts.Playout<P>) {
   claim @levels[@levels.size - 1].leaders.reaches(old playout.sequence.score)
   claim identical(@played, old @played + [old playout.sequence])
 
-  @playouts += 1
+  @playouts = @playouts.checked_add(1) else playouts.too_many_to_count()
   @played = proof_only(@played + [playout.sequence])
   while @levels.size < @settings.levels {
     invariant old @playouts == playouts_behind(@levels, @settings)
