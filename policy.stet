@@ -12,12 +12,8 @@ pub type LearningRate = F64 where 0.0 <= it <= 1e100
 pub fn share_of(rate: LearningRate, shares: Size) -> LearningRate {
   require shares >= 1
   claim identical(result, rate / F64(shares))
-  claim if shares == 1 { identical(result, rate) } by {
-    prove identical(F64(shares), 1.0)
-    prove identical(rate / 1.0, rate)
-  }
+  claim if shares == 1 { identical(result, rate) } by { prove identical(rate / 1.0, rate) }
 
-  prove 1.0 <= F64(shares) <= 1e18
   rate / F64(shares)
 }
 

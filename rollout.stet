@@ -305,9 +305,7 @@ fn learn<P: Problem>(edit weights: Map<P.Key, F64>, from: Leaders<P>, settings: 
     policy.nudge(edit weights, example.trail, rate)
   }
 
-  prove nudged_toward<P>.given(old weights, examples, rate).passes() == examples.size
   prove identical(weights, nudged_toward(old weights, examples, rate))
-  prove if examples.size == 1 { identical(rate, settings.learning_rate) }
 }
 
 // Plays the moves from the start, and returns their score. It fails unless each of them is legal

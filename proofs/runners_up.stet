@@ -13,6 +13,7 @@ proof fn accounting_carries_over<P: Problem>(
   claim above.accounts_for(sequence)
 
   if below.is_closed_to(sequence) and not above.is_closed_to(sequence) {
+    // Each leader below would have its own place above, and none would have the last one.
     prove every leader in below.ranked {
       0 <= above.rank_of(leader.sequence) < above.capacity - 1
         and above.ranked[above.rank_of(leader.sequence)].sequence.moves == leader.sequence.moves
