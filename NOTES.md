@@ -8,6 +8,8 @@
 - **What makes two leaders distinct?** Here, any difference in their moves, including their order.
   Moves are compared by `==`. If two sequences have equal moves and yet score differently, only the
   better one is a leader.
+- **Should a move that holds a NaN be a failure that a caller can catch?** Here it's a panic, like a
+  random number that's out of range, since it's a mistake in the problem and can't be replayed.
 - **Does a pause have to outlive the process?** Here it doesn't. A paused search is a value in
   memory. Its weights are a plain Map, which a program can save and start a new search from.
 
@@ -17,7 +19,9 @@
    that any playout found is never lost.
 3. A lower level's learning never alters the weights held by the level above.
 4. The leaders all have different moves, come best first, and are no more than I asked for.
+   They're the best that were played.
 5. Pausing changes nothing: the same random numbers give the same result, wherever I pause.
+6. A whole search makes exactly rounds^levels playouts.
 
 ## Other rules
 - Of two sequences with the same score, the one that was played most recently ranks first.

@@ -47,7 +47,7 @@ with `stet build demo/main.stet -o tmp/demo && tmp/demo`.
 | `legal_moves(state)` | Returns the moves, or none of them when play has ended. **Play has to end whichever moves are chosen,** so if a state can come round again, count the moves in it. |
 | `play(edit state, move)` | Makes a legal move. |
 | `key(state, move)` | Says which moves are similar. Those with the same key share one weight, so what's learned about one applies to the others. |
-| `score(state)` | Scores a final state, where higher is better. It can be an Int, a float or a tuple. Negate a cost. |
+| `score(state)` | Scores a final state, where higher is better. It can be an Int, a float or a tuple whose later parts break ties. Negate a cost. |
 
 The types of states, moves, keys and scores are yours, and are taken from those signatures. A move
 has to equal itself, so it mustn't hold a NaN. A search panics if it picks one that does.
@@ -70,7 +70,8 @@ the one that you gave it.
 | `rollout.replay(problem, moves)` | Returns the score of any moves, or fails if one is illegal or they stop early. |
 
 `random` returns a number that's at least 0 and less than 1, and anything else panics. If a playout
-scores NaN, `run` and `step` fail with `ScoreIsNan`, and that playout doesn't count.
+scores NaN, or a tuple that holds one, `run` and `step` fail with `ScoreIsNan`, and that playout
+doesn't count.
 
 | Setting | Default | What it does |
 |-|-|-|
@@ -83,19 +84,45 @@ scores NaN, `run` and `step` fail with `ScoreIsNan`, and that playout doesn't co
 ## What's proved
 - Every sequence from `run`, `best` and `leaders` is legal, plays to the end, and has exactly the
   score that `replay` gives it. `replay` accepts all such moves and no others.
-- No step makes a level's leader worse, and when a level ends, one above it has a leader that's at
-  least as good. `run` and `best` return a sequence that no level's leader beats.
-- A step changes the weights of only one level that it leaves under way, and only by nudging them
-  toward that level's own leaders. Those above keep exactly the weights that they had.
-- `leaders` returns different sequences, best first, and no more than were asked for.
-- A step that fails leaves the search as it was.
+- No step makes a level's leader worse. No playout that has counted beats the sequence from `run` or
+  `best`.
+- `leaders` returns sequences with different moves, best first, and no more than were asked for. It
+  only leaves out a playout if one that it returns has equal moves and scores as much, or if it has
+  no more room and all of them score as much.
+- A step changes the weights of only one level that it leaves under way. Those above keep exactly
+  the weights that they had. That level is nudged toward its best leader at the whole learning rate,
+  or with `:all_leaders` toward each of them at an equal share. What a nudge does is only tested.
+- A step makes one playout, by the weights that `weights` returned. A search is finished exactly
+  when it has made `rounds`^`levels` of them.
+- From any pause, `run` leaves the search just as stepping to the end would, and returns what `best`
+  then does. **The first half is proved only for a `random` that always returns the same number,**
+  whichever that is, since the prover can't compare runs that change a generator.
+- `run` and `step` fail only if some sequence scores NaN, and a step that fails leaves the search as
+  it was. `from_weights` fails exactly when a weight isn't finite.
+- A search ends if play always does. The package has no index, range or sum that can fail, and
+  panics only as the next section says.
 
-Each proof is checked for a sample problem whose members are unknown, for the demo's tour, or for
-both, and not for your own types. They cover calls that return, so they don't show that a search ends
-or never panics.
+The proofs are checked for the problem in proved.stet, and most of them for the demo's tour too. The
+rules of that problem can be anything so long as play ends, its moves are floats, and its scores are
+pairs of floats. They aren't checked for your own types, though your build does check the indexes,
+ranges and sums for those. They don't cover running out of memory, or a member of your problem that
+panics or never returns.
+
+## What's checked as it runs
+A search panics if `random` returns a number that's out of range, if it picks a move that doesn't
+equal itself, or at its 2^63rd playout. So does a setting that's out of range. That a move equals
+itself and that a score isn't NaN are checked on every playout, and the proofs rely on those checks.
+
+`stet add` reports 2 calls of `panic`, for the move and the count. It also reports 1 loop that may
+not end. That's a playout's, which ends only if your problem's play does.
 
 ## What's only tested
-The chances of the moves, the arithmetic of a nudge, the number of playouts, how ties are broken, that
-the runners-up are the best ones found, and that pausing changes nothing. tests/model.tests compares
-the search, playout by playout, with a plain recursive version. test/large.stet runs searches of
-100,000 moves, options or levels, and one of a million playouts.
+- The chances of the moves, that a nudge is toward the moves that were played, its arithmetic, and
+  that weights stay finite.
+- How ties are broken.
+- That pausing changes nothing when the random numbers vary.
+- The default settings, and the limits on them and on a random number.
+
+tests/model.tests compares the search, playout by playout, with a plain recursive version.
+test/large.stet runs searches of 100,000 moves, options or levels, and one of a million playouts.
+test/user.sh adds the package to a new program, and runs the example above.
