@@ -104,14 +104,15 @@ doesn't count.
 
 The proofs are checked for the problem in proved.stet, and most of them for the demo's tour too. The
 rules of that problem can be anything so long as play ends, its moves are floats, and its scores are
-pairs of floats. They aren't checked for your own types, though your build does check the indexes,
+pairs of floats. They aren't checked for your own types, though your release does check the indexes,
 ranges and sums for those. They don't cover running out of memory, or a member of your problem that
 panics or never returns.
 
 ## What's checked as it runs
 A search panics if `random` returns a number that's out of range, if it picks a move that doesn't
-equal itself, or at its 2^63rd playout. So does a setting that's out of range. That a move equals
-itself and that a score isn't NaN are checked on every playout, and the proofs rely on those checks.
+equal itself, or at its 2^63rd playout. A setting's range is checked where you build the Settings.
+That a move equals itself and that a score isn't NaN are checked on every playout, and the proofs
+rely on those checks.
 
 `stet add` reports 2 calls of `panic`, for the move and the count. It also reports 1 loop that may
 not end. That's a playout's, which ends only if your problem's play does.
