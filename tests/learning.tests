@@ -1,7 +1,7 @@
 // Which way a round moves the weights.
 import random
 import rollout { Search, Settings }
-import ./puzzles { Lottery }
+import ./puzzles { Item, Knapsack, Lottery }
 
 test "learning from all leaders doesn't favor the worst of them over the best" {
   lottery = Lottery { prizes: [100.0, 1.0] }
@@ -10,4 +10,30 @@ test "learning from all leaders doesn't favor the worst of them over the best" {
 
   // Both tickets are leaders, and have had equal shares for 100 rounds.
   expect (search.weights()[0] - search.weights()[1]).abs() < 1e-9
+}
+
+type Few = Int where 1 <= it <= 3
+
+// There's room for every playout among the leaders, so the scores only decide their order.
+fn learned_from_all(knapsack: Knapsack, rounds: Few, seed: u32) -> Map<Int, F64> {
+  settings = Settings { levels: 1, rounds, leaders: rounds, learn_from: :all_leaders }
+  var search = Search(knapsack, settings), rng = random.new(seed)
+  _ = search.run(() => rng.float())
+  search.weights()
+}
+
+test "leaders that have equal shares teach the same, however they rank" (
+  capacity: u8,
+  items: List<(u8, i8, i8)>,
+  rounds: Few,
+  seed: u32,
+) {
+  one = Knapsack { capacity, items: items.map(((size, value, _)) => Item { size, value }) }
+  other = Knapsack { capacity, items: items.map(((size, _, value)) => Item { size, value }) }
+  weights = learned_from_all(other, rounds, seed)
+
+  // The two add in different orders, so their last digits may differ.
+  for key, weight in learned_from_all(one, rounds, seed) {
+    expect (weight - weights[key]).abs() < 1e-9
+  }
 }
