@@ -17,12 +17,22 @@ pub fn share_of(rate: LearningRate, shares: Size) -> LearningRate {
   rate / F64(shares)
 }
 
-// The choices that were made in one playout, so that learning from it needn't play it again.
+// The choices that were made in some play, so that learning from it needn't play it again.
 pub type Trail<K: Key + Copy + Owned> { keys: List<K> = [], choices: List<Choice> = [] }
   where every at in 0..choices.size { choices[at].to <= keys.size }
 
 // The options were keys[from..to], and keys[chosen] was taken.
 type Choice { from: Size, to: Size, chosen: Size } where from <= chosen < to
+
+pub fn Trail.new() -> Trail<K> { Trail {} }
+
+pub fn Trail.extend(edit self, other: Trail<K>) {
+  offset = @keys.size
+  @keys.extend(other.keys)
+  for Choice { from, to, chosen } in other.choices {
+    @choices.push(Choice { from: offset + from, to: offset + to, chosen: offset + chosen })
+  }
+}
 
 // Makes weighted random choices, and keeps a trail of them.
 pub type Chooser<K: Key + Copy + Owned> { trail: Trail<K> = Trail {}, odds: List<F64> = [] }

@@ -47,6 +47,12 @@ test "the trail has each choice that wasn't forced" {
   expect chooser.into_trail() == trail_of([(['a', 'b'], 1), (['d', 'a', 'e'], 1)])
 }
 
+test "a trail that's extended has the choices of both" {
+  var trail = trail_of([(['a', 'b'], 1)])
+  trail.extend(trail_of([(['c', 'a', 'd'], 2), (['b', 'e'], 0)]))
+  expect trail == trail_of([(['a', 'b'], 1), (['c', 'a', 'd'], 2), (['b', 'e'], 0)])
+}
+
 test "a nudge moves weight from the options to the one that was chosen" {
   var weights = Map.of_pairs([('z', 7.0)])
   nudge(edit weights, trail_of([(['a', 'b', 'c', 'd'], 1)]), 2.0)

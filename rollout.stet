@@ -13,7 +13,7 @@ part proofs/counting
 
 import ./leaders { Leaders }
 import ./playout as playouts
-import ./policy
+import ./policy { Trail }
 import ./problem as problems
 
 // Your problem: its start, legal moves, keys and final score. README.md lists the members.
@@ -293,19 +293,20 @@ fn learn<P: Problem>(edit weights: Map<P.Key, F64>, from: Leaders<P>, settings: 
   require not from.ranked.is_empty()
   claim is_learned(weights, old weights, from, settings)
 
-  examples = match settings.learn_from {
-    :best => from.ranked[..1]
-    :all_leaders => from.ranked[..]
+  match settings.learn_from {
+    :best => policy.nudge(edit weights, from.ranked[0].trail, settings.learning_rate)
+    :all_leaders => {
+      // They share one nudge. If each had its own, the last would count for the most.
+      var trail = Trail<P.Key>.new()
+      for at, leader in from.ranked {
+        invariant identical(trail, trail_of_all<P>.given(from.ranked).after(at).trail)
+
+        trail.extend(leader.trail)
+      }
+
+      policy.nudge(edit weights, trail, policy.share_of(settings.learning_rate, from.ranked.size))
+    }
   }
-
-  rate = policy.share_of(settings.learning_rate, examples.size)
-  for at, example in examples {
-    invariant identical(weights, nudged_toward<P>.given(old weights, examples, rate).after(at).next)
-
-    policy.nudge(edit weights, example.trail, rate)
-  }
-
-  prove identical(weights, nudged_toward(old weights, examples, rate))
 }
 
 // Plays the moves from the start, and returns their score. It fails unless each of them is legal
@@ -358,20 +359,30 @@ spec fn is_learned<P: Problem>(
 
   if from.ranked.is_empty() { return false }
   identical(weights, match settings.learn_from {
-    :best => nudged_toward(had, from.ranked[..1], settings.learning_rate)
-    :all_leaders =>
-      nudged_toward(had, from.ranked, policy.share_of(settings.learning_rate, from.ranked.size))
+    :best => nudged(had, from.ranked[0].trail, settings.learning_rate)
+    :all_leaders => nudged(
+      had,
+      trail_of_all(from.ranked),
+      policy.share_of(settings.learning_rate, from.ranked.size),
+    )
   })
 }
 
-// The weights after one nudge toward each of these playouts in turn. Only claims use this.
-fn nudged_toward<P: Problem>(
-  weights: Map<P.Key, F64>,
-  examples: [playouts.Playout<P>],
+// The choices of every one of these playouts. Only claims use this.
+fn trail_of_all<P: Problem>(examples: [playouts.Playout<P>]) -> Trail<P.Key> {
+  var trail = Trail<P.Key>.new()
+  for example in examples { trail.extend(example.trail) }
+  trail
+}
+
+// A claim can't make a call that edits its argument, so it calls this.
+fn nudged<K: Key + Copy + Owned>(
+  weights: Map<K, F64>,
+  trail: Trail<K>,
   rate: LearningRate,
-) -> Map<P.Key, F64> {
+) -> Map<K, F64> {
   var next = copy weights
-  for example in examples { policy.nudge(edit next, example.trail, rate) }
+  policy.nudge(edit next, trail, rate)
   next
 }
 

@@ -31,18 +31,19 @@ fn plain_playout(knapsack: Knapsack, weights: Weights, edit rng: Rng) -> Found {
   }
 }
 
-fn adapted(knapsack: Knapsack, weights: Weights, moves: [Int], rate: F64) -> Weights {
-  var next = copy weights, packed = List<Int>()
-  for chosen in moves {
-    legal = knapsack.legal_moves(packed)
-    total = legal.sum(move => odds_of(knapsack, weights, packed, move))
-    next.get_or_insert(knapsack.key(packed, chosen), 0.0) += rate
-    for move in legal {
-      chance = odds_of(knapsack, weights, packed, move) / total
-      next.get_or_insert(knapsack.key(packed, move), 0.0) -= rate * chance
+fn adapted(knapsack: Knapsack, weights: Weights, examples: [Found], rate: F64) -> Weights {
+  var next = copy weights
+  for example in examples {
+    for at, chosen in example.moves {
+      packed = copy example.moves[..at]
+      legal = knapsack.legal_moves(packed)
+      total = legal.sum(move => odds_of(knapsack, weights, packed, move))
+      next.get_or_insert(knapsack.key(packed, chosen), 0.0) += rate
+      for move in legal {
+        chance = odds_of(knapsack, weights, packed, move) / total
+        next.get_or_insert(knapsack.key(packed, move), 0.0) -= rate * chance
+      }
     }
-
-    packed.push(chosen)
   }
 
   next
@@ -73,8 +74,7 @@ fn plain_search(
       :all_leaders => best_few(history[first..], settings.leaders)
     }
 
-    rate = settings.learning_rate / F64(examples.size)
-    for example in examples { weights = adapted(knapsack, weights, example.moves, rate) }
+    weights = adapted(knapsack, weights, examples, settings.learning_rate / F64(examples.size))
   }
 
   (best, weights)
