@@ -37,3 +37,14 @@ test "leaders that have equal shares teach the same, however they rank" (
     expect (weight - weights[key]).abs() < 1e-9
   }
 }
+
+test "at a huge rate, the move that was played is still the favorite" {
+  lottery = Lottery { prizes: [100.0, 1.0] }
+  weights = Map.of_pairs([(0, 900.0), (1, 100.0)])
+  settings = Settings { levels: 1, rounds: 1, learning_rate: each(1e18, 1e20, 1e100) }
+  var search = Search.from_weights(lottery, weights, settings)
+  expect search.run(() => 0.5).moves == [0]
+
+  // The move was already certain, so there was nothing to learn.
+  expect search.weights() == weights
+}
