@@ -77,3 +77,39 @@ test "the largest weights stay finite at the largest rate" {
   nudge(edit weights, trail_of([(['a', 'b'], 0), (['b', 'c'], 0)]), 1e100)
   expect weights.all((_, weight) => weight.is_finite())
 }
+
+type Letter = Char where it is 'a'..='d'
+type Exponent = Int where -3 <= it <= 99
+
+// A choice's options are the key that was taken, and those that come before and after it.
+data Pick { before: List<Letter>, taken: Letter, after: List<Letter> }
+
+fn Pick.options(self) -> List<Char> { (@before + [@taken] + @after).map(key => Char(key)) }
+
+test "at any rate, a key only gains if it's taken, and only loses if it's passed over" (
+  start: [i16; 4],
+  picks: List<Pick>,
+  exponent: Exponent,
+) {
+  before = Map.of([0, 1, 2, 3], at => (['a', 'b', 'c', 'd'][at], F64(start[at])))
+  var weights = copy before
+  trail = trail_of(picks.map(pick => (pick.options(), pick.before.size)))
+  nudge(edit weights, trail, F64(10).pow(F64(exponent)))
+
+  for key, weight in weights {
+    was_taken = picks.any(pick => pick.taken == key and pick.options().any(other => other != key))
+    was_passed_over = picks.any(pick => pick.taken != key and pick.options().has(key))
+    expect was_taken or weight <= before[key]
+    expect was_passed_over or weight >= before[key]
+  }
+}
+
+test "at any rate, choices that cancel out leave the weights as they were" (
+  weight: i16,
+  exponent: Exponent,
+) {
+  before = Map.of_pairs([('a', F64(weight)), ('b', F64(weight))])
+  var weights = copy before
+  nudge(edit weights, trail_of([(['a', 'b'], 0), (['a', 'b'], 1)]), F64(10).pow(F64(exponent)))
+  expect weights == before
+}
