@@ -69,8 +69,8 @@ pub fn Chooser.choose<K: Key + Copy + Owned, T>(
 
 pub fn Chooser.into_trail(take self) -> Trail<K> { @trail }
 
-// Makes the trail's choices likelier. At each one, the chosen key gains the rate, and every option
-// gives up a share of the rate that's equal to its chance.
+// Shifts weight toward the trail's choices. At each one, every other key hands the chosen key a
+// share of the rate that's equal to its chance.
 pub fn nudge<K: Key + Copy + Owned>(
   edit weights: Map<K, F64>,
   trail: Trail<K>,
@@ -79,12 +79,25 @@ pub fn nudge<K: Key + Copy + Owned>(
   positions = trail.keys.map(key => weights.position_or_insert(key, 0.0))
 
   // A key may come up in several choices, so all of the old weights are read before any changes.
-  var odds = positions.map(position => weights.value_at(position))
+  before = positions.map(position => weights.value_at(position))
+
+  // Each key's changes are added up from 0, since large ones that cancel out would round its weight
+  // away. The map holds those sums for now, which saves looking each key up in a second one.
+  for position in positions { weights.value_at(position) = 0.0 }
+  var odds = copy before
   for choice in trail.choices {
-    loss_per_odds = rate / weights_to_odds(edit odds[choice.from..choice.to])
-    weights.value_at(positions[choice.chosen]) += rate
-    for at in choice.from..choice.to { weights.value_at(positions[at]) -= odds[at] * loss_per_odds }
+    share_per_odds = rate / weights_to_odds(edit odds[choice.from..choice.to])
+    chosen = positions[choice.chosen]
+    for at in choice.from..choice.to {
+      if positions[at] == chosen { continue }
+      share = odds[at] * share_per_odds
+      weights.value_at(positions[at]) -= share
+      weights.value_at(chosen) += share
+    }
   }
+
+  after = List.filled_by(positions.size, at => before[at] + weights.value_at(positions[at]))
+  for at, position in positions { weights.value_at(position) = after[at] }
 }
 
 // Replaces each weight with its odds, and returns their total. The heaviest gets odds of 1, so that
