@@ -1,0 +1,45 @@
+#!/bin/sh
+# A program that has a claim of its own proves some of the package's again, for its own types. If
+# they don't go through, it can't be released. Collections are the hardest types for those proofs.
+set -eu
+
+package=$PWD
+program=$(mktemp -d)
+trap 'rm -rf "$program"' EXIT
+cd "$program"
+
+stet new . tool empty > /dev/null
+rm -f src/*.tests
+cat > src/main.stet <<'END'
+import local/rollout { Problem, Search }
+
+// One move, which picks a team.
+data Draft { teams: List<Set<Int>> }
+
+Draft is Problem {
+  fn start(self) -> Size? { none }
+
+  fn legal_moves(self, team_size: Size?) -> List<Set<Int>> {
+    if team_size is none { @teams } else { [] }
+  }
+
+  fn play(self, edit team_size: Size?, team: Set<Int>) { team_size = team.size }
+  fn key(self, _team_size: Size?, team: Set<Int>) -> Int { team.size }
+  fn score(self, team_size: Size?) -> List<Int> { [team_size else 0] }
+}
+
+// This has nothing to do with the search.
+fn doubled(number: u8) -> Int {
+  claim result >= number
+
+  Int(number) * 2
+}
+
+fn main() {
+  var search = Search(Draft { teams: [Set.of([1]), Set.of([2, 3])] })
+  Console.print("{search.run(() => 0.5).score} {search.leaders().size} {doubled(2)}")
+}
+END
+
+stet add "$package" local/rollout
+stet prove
