@@ -50,6 +50,24 @@ pub fn use_everything(
   search.leaders()
 }
 
+// A user's release may prove the claims again for its own types, and fails if it can't. They're
+// hardest to prove where moves and scores are collections, so this problem has those.
+pub data Bundles { moves: Map<Size, List<Set<Int>>>, scores: Map<Size, List<F64>> }
+
+pub Bundles is Problem {
+  fn start(self) -> List<Set<Int>> { [] }
+  fn legal_moves(self, played: List<Set<Int>>) -> List<Set<Int>> { @moves.get(played.size) else [] }
+  fn play(self, edit played: List<Set<Int>>, move: Set<Int>) { played.push(move) }
+  fn key(self, _played: List<Set<Int>>, move: Set<Int>) -> Int { move.size }
+  fn score(self, played: List<Set<Int>>) -> List<F64> { @scores.get(played.size) else [] }
+}
+
+pub fn use_collections(problem: Bundles, settings: Settings) -> List<Sequence<Bundles>> {
+  var search = Search(problem, settings)
+  _ = search.run(() => 0.5)
+  search.leaders()
+}
+
 // `run` does just what `step` would if it were called until the end, from any point in a search. So
 // it can't matter how many steps come first.
 fn run_at_once(edit search: Search<Unruly>, random: pure fn() -> Fraction) {
