@@ -1,6 +1,6 @@
 // Keeps the best few different playouts.
 
-part proofs/runners_up
+part proofs/comparing, proofs/runners_up
 
 import ./playout { Playout, Sequence }
 import ./problem { Problem, earns }
@@ -38,6 +38,8 @@ pub fn Leaders.offer(edit self, take playout: Playout<P>) {
     identical(@ranked[0], old playout)
   }
 
+  proof scores_are_in_order<P>()
+  proof equal_moves_are_alike<P>()
   score = playout.sequence.score
   if @ranked.find_where(leader => leader.sequence.moves == playout.sequence.moves) is some(rank) {
     // Equal moves can still score differently, as 0.0 and -0.0 may.

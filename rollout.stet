@@ -117,6 +117,7 @@ pub fn Search.run(edit self, random: fn() -> Fraction) -> Sequence<P> fails Scor
     @has_nothing_above(result.score) and (old self).has_nothing_above(result.score)
   }
 
+  proof leaders.scores_are_in_order<P>()
   while not @is_finished() {
     // The true limit is rounds^levels, but a user's build can check this one without any claims.
     decreases Int.max_value() - @playouts
@@ -224,6 +225,7 @@ pub fn Search.best(self) -> read Sequence<P>? {
   claim every sequence in @played { result is some(best) and best.score >= sequence.score }
   claim (result is none) == @levels.all(level => level.leaders.ranked.is_empty())
 
+  proof leaders.scores_are_in_order<P>()
   var best: read Sequence<P>? = none
   for level in @levels {
     leader = level.leaders.ranked.first() else continue
