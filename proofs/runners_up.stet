@@ -12,8 +12,8 @@ proof fn accounting_carries_over<P: Problem>(
   require every leader in below.ranked { above.accounts_for(leader.sequence) }
   claim above.accounts_for(sequence)
 
-  scores_are_in_order<P>()
-  equal_moves_are_alike<P>()
+  scores_are_in_order<P>()    // Our own problems can do without these two,
+  equal_moves_are_alike<P>()  // but a user's whose moves are Maps can't.
   if below.is_closed_to(sequence) and not above.is_closed_to(sequence) {
     // Each leader below would have its own place above, and none would have the last one.
     prove every leader in below.ranked {
