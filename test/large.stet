@@ -41,6 +41,8 @@ fn main() {
   _ = solve("wide", Corridor { length: 2, width: 100_000 }, Settings { rounds: 3 })
   _ = solve("deep", Corridor { length: 5, width: 5 }, Settings { levels: 100_000, rounds: 1 })
   _ = solve("crowded", Corridor { length: 20, width: 5 }, Settings { leaders: 1000 })
+  from_all = Settings { rounds: 3, learn_from: :all_leaders }
+  _ = solve("long, from all leaders", Corridor { length: 100_000, width: 2 }, from_all)
   _ = solve("many", Corridor { length: 4, width: 3 }, Settings { levels: 3 })
 
   score = solve("tour", Tour.grid(6), Settings { levels: 3, rounds: 30, learn_from: :all_leaders })
