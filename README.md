@@ -55,7 +55,8 @@ has to equal itself, so it mustn't hold a NaN. A search panics if it picks one t
 Moves are told apart by `==` alone, so equal moves should play alike. If they don't, as 0.0 and -0.0
 may not, every sequence that you get back still replays to its own score. But of two with equal moves
 only the better is kept as a leader, and `replay` accepts any move that equals a legal one, and plays
-the one that you gave it.
+the one that you gave it. If you write your own `equals`, two moves that equal a third have to equal
+each other, so it can't mean "close enough".
 
 ## The search
 | Call | What it does |
@@ -81,6 +82,10 @@ doesn't count.
 | `learning_rate` | 1.0 | How far a round shifts the weights. Less explores more. |
 | `learn_from` | `:best` | With `:all_leaders`, the rate is shared among a level's leaders. A round takes longer, but on the demo's tour the same number of playouts finds shorter ones. |
 
+**Lower the learning rate if a key comes up many times in one sequence.** Each of those choices
+shifts its weight, so at the default rate a round can overshoot, and the search can do worse than
+random play. If a key comes up n times, try a rate of about 1/n, or put more of the state in the key.
+
 ## What's proved
 - Every sequence from `run`, `best` and `leaders` is legal, plays to the end, and has exactly the
   score that `replay` gives it. `replay` accepts all such moves and no others.
@@ -102,11 +107,13 @@ doesn't count.
 - A search ends if play always does. The package has no index, range or sum that can fail, and
   panics only as the next section says.
 
-The proofs are checked for the problem in proved.stet, and most of them for the demo's tour too. The
-rules of that problem can be anything so long as play ends, its moves are floats, and its scores are
-pairs of floats. They aren't checked for your own types, though your release does check the indexes,
-ranges and sums for those. They don't cover running out of memory, or a member of your problem that
-panics or never returns.
+The proofs are checked for `Unruly` in proved.stet, a problem whose rules can be anything so long as
+play ends, whose moves are floats, and whose scores are pairs of floats. Most are also checked for
+the demo's tour, and for a problem whose moves are Sets and whose scores are lists. They don't cover
+running out of memory, or a member of your problem that panics or never returns.
+
+They aren't checked for your own types unless your program has claims of its own. Its release then
+proves some of them again, and fails if it can't.
 
 ## What's checked as it runs
 A search panics if `random` returns a number that's out of range, if it picks a move that doesn't
@@ -118,8 +125,10 @@ rely on those checks.
 not end. That's a playout's, which ends only if your problem's play does.
 
 ## What's only tested
-- The chances of the moves, that a nudge is toward the moves that were played, its arithmetic, and
-  that weights stay finite.
+- The chances of the moves, a nudge's arithmetic, and that weights stay finite.
+- That a nudge only raises the weight of a key that was played, and only lowers that of one that was
+  passed over.
+- That with `:all_leaders`, a leader's rank doesn't change what's learned from it.
 - How ties are broken.
 - That pausing changes nothing when the random numbers vary.
 - The default settings, and the limits on them and on a random number.
@@ -127,3 +136,4 @@ not end. That's a playout's, which ends only if your problem's play does.
 tests/model.tests compares the search, playout by playout, with a plain recursive version.
 test/large.stet runs searches of 100,000 moves, options or levels, and one of a million playouts.
 test/user.sh adds the package to a new program, and runs the example above.
+test/user_claims.sh adds it to one that has a claim of its own, and proves that.
