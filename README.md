@@ -96,7 +96,8 @@ random play. If a key comes up n times, try a rate of about 1/n, or put more of 
   no more room and all of them score as much.
 - A step changes the weights of only one level that it leaves under way. Those above keep exactly
   the weights that they had. That level is nudged toward its best leader at the whole learning rate,
-  or with `:all_leaders` toward all of them at an equal share. What a nudge does is only tested.
+  or with `:all_leaders` toward all of them at an equal share. Gathering their choices into one
+  nudge, and what a nudge does, are only tested.
 - A step makes one playout, by the weights that `weights` returned. A search is finished exactly
   when it has made `rounds`^`levels` of them.
 - From any pause, `run` leaves the search just as stepping to the end would, and returns what `best`
