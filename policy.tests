@@ -113,3 +113,47 @@ test "at any rate, choices that cancel out leave the weights as they were" (
   nudge(edit weights, trail_of([(['a', 'b'], 0), (['a', 'b'], 1)]), F64(10).pow(F64(exponent)))
   expect weights == before
 }
+
+// The usual algorithm's nudge, which divides nothing. It adds in the same order as the real one, so
+// that they can be compared to the last digit.
+fn undivided(weights: Map<Char, F64>, picks: [Pick], rate: F64) -> Map<Char, F64> {
+  var changes = Map.of(weights.keys(), key => (key, 0.0))
+  for pick in picks {
+    keys = pick.options()
+    heaviest = keys.map(key => weights[key]).max() else panic("a pick has an option")
+    odds = keys.map(key => (weights[key] - heaviest).exp())
+    for at, key in keys {
+      if key == pick.taken { continue }
+      share = odds[at] * (rate / odds.sum())
+      changes[key] -= share
+      changes[pick.taken] += share
+    }
+  }
+
+  Map.of(weights.keys(), key => (key, weights[key] + changes[key]))
+}
+
+fn without_repeats(picks: [Pick]) -> List<Pick> {
+  var kept = List<Pick>()
+  for pick in picks {
+    if not kept.any(earlier => earlier.taken == pick.taken) { kept.push(pick) }
+  }
+
+  kept
+}
+
+test "at any rate, a nudge is exactly the usual one if no sequence takes a key twice" (
+  start: [i8; 4],
+  first: List<Pick>,
+  others: List<List<Pick>>,
+  exponent: Exponent,
+) {
+  sequences = ([first] + others).map(picks => without_repeats(picks))
+  picks = sequences.flat_map(picks => picks)
+  trail = trail_of(picks.map(pick => (pick.options(), pick.before.size)))
+  rate = share_of(F64(10).pow(F64(exponent)), sequences.size)
+  before = Map.of([0, 1, 2, 3], at => (['a', 'b', 'c', 'd'][at], F64(start[at]) / 16.0))
+  var weights = copy before
+  nudge(edit weights, trail, rate)
+  expect weights == undivided(before, picks, rate)
+}
