@@ -1,5 +1,5 @@
-// Compares the package with the algorithm as it's usually written: a recursion that passes weights
-// down by value, and plays a sequence again to learn from it.
+// Compares the package with a plain version: a recursion that passes weights down by value, and
+// plays a sequence again to learn from it.
 import random { Rng }
 import rollout { LearnFrom, Problem, Search, Settings }
 import ./puzzles { Knapsack, picnic }
@@ -32,18 +32,25 @@ fn plain_playout(knapsack: Knapsack, weights: Weights, edit rng: Rng) -> Found {
 }
 
 fn adapted(knapsack: Knapsack, weights: Weights, examples: [Found], rate: F64) -> Weights {
-  var next = copy weights
+  var changes = Weights(), plays = Map<Int, Int>()
   for example in examples {
     for at, chosen in example.moves {
       packed = copy example.moves[..at]
       legal = knapsack.legal_moves(packed)
       total = legal.sum(move => odds_of(knapsack, weights, packed, move))
-      next.get_or_insert(knapsack.key(packed, chosen), 0.0) += rate
+      if legal.size > 1 { plays.increment(knapsack.key(packed, chosen)) }
+      changes.get_or_insert(knapsack.key(packed, chosen), 0.0) += rate
       for move in legal {
         chance = odds_of(knapsack, weights, packed, move) / total
-        next.get_or_insert(knapsack.key(packed, move), 0.0) -= rate * chance
+        changes.get_or_insert(knapsack.key(packed, move), 0.0) -= rate * chance
       }
     }
+  }
+
+  var next = copy weights
+  for key, change in changes {
+    times = F64(plays.get(key) else 0) / F64(examples.size)
+    next.get_or_insert(key, 0.0) += if times > 1.0 { change / times } else { change }
   }
 
   next

@@ -1,6 +1,6 @@
 // How a round learns about a key that a sequence plays more than once.
 import random
-import rollout { LearnFrom, Problem, Search, Settings }
+import rollout { Count, Fraction, LearnFrom, Problem, Search, Settings }
 import ./puzzles { Lock }
 
 // The figures are from the package as it was before it divided any change.
@@ -75,4 +75,74 @@ test "it learns to play about 300 ones in 400 digits" {
 
   chance_of_one = 1.0 / (1.0 + (search.weights()[0] - search.weights()[1]).exp())
   expect 0.7 <= chance_of_one <= 0.8
+}
+
+// Returns the weights after one level has made its playouts from exactly these random numbers.
+fn learned<P: Problem>(
+  take problem: P,
+  numbers: [Fraction],
+  rounds: Count = 1,
+  learn_from: LearnFrom = :best,
+) -> Map<P.Key, F64> {
+  var search = Search(problem, Settings { levels: 1, rounds, learn_from }), drawn = 0
+  _ = search.run(() => {
+    drawn += 1
+    numbers[drawn - 1]
+  })
+
+  expect drawn == numbers.size
+  search.weights()
+}
+
+fn is_near(weight: F64, expected: F64) -> Bool { (weight - expected).abs() < 1e-9 }
+
+const four_digits = Digits { choices: 4, target: 4 }
+
+test "a key's change is divided by the number of times that it was played" {
+  weights = learned(four_digits, [0.9, 0.9, 0.9, 0.1])
+  expect is_near(weights[1], 1.0 / 3.0) and is_near(weights[0], -1.0)
+}
+
+test "a key that was only passed over changes in full" {
+  weights = learned(four_digits, [0.9, 0.9, 0.9, 0.9])
+  expect is_near(weights[1], 0.5) and is_near(weights[0], -2.0)
+}
+
+test "a loss is divided just as a gain is" {
+  weights = learned(Digits { choices: 6, target: 6 }, [0.9, 0.1, 0.9, 0.9, 0.1, 0.9])
+  expect is_near(weights[1], 1.0 / 4.0) and is_near(weights[0], -1.0 / 2.0)
+}
+
+test "forced moves don't count as plays of their key" {
+  weights = learned(Digits { choices: 4, forced: 3, target: 7 }, [0.9, 0.9, 0.9, 0.9])
+  expect is_near(weights[1], 0.5) and is_near(weights[0], -2.0)
+}
+
+// The same puzzle, with the pair of position and digit as its key.
+data Placed { digits: Digits }
+
+Placed is Problem {
+  fn start(self) -> Tally { @digits.start() }
+  fn legal_moves(self, tally: Tally) -> List<Int> { @digits.legal_moves(tally) }
+  fn play(self, edit tally: Tally, digit: Int) { @digits.play(edit tally, digit) }
+  fn key(self, tally: Tally, digit: Int) -> (Int, Int) { (tally.moves, digit) }
+  fn score(self, tally: Tally) -> Int { @digits.score(tally) }
+}
+
+test "keys that were played once change in full" {
+  weights = learned(Placed { digits: four_digits }, [0.9, 0.9, 0.9, 0.1])
+  for at, digit in [1, 1, 1, 0] {
+    expect is_near(weights[(at, digit)], 0.5) and is_near(weights[(at, 1 - digit)], -0.5)
+  }
+}
+
+test "with all leaders, a change is divided by their mean number of plays" {
+  // There's room for four leaders, but only two are held.
+  weights = learned(four_digits, [0.9, 0.9, 0.1, 0.1, 0.9, 0.9, 0.9, 0.9], 2, :all_leaders)
+  expect is_near(weights[1], 1.0 / 3.0) and is_near(weights[0], -1.0)
+}
+
+test "the mean number of plays needn't be whole" {
+  weights = learned(four_digits, [0.9, 0.9, 0.1, 0.1, 0.9, 0.9, 0.9, 0.1], 2, :all_leaders)
+  expect is_near(weights[1], 0.5 / 2.5) and is_near(weights[0], -0.5 / 1.5)
 }
