@@ -1,11 +1,7 @@
 # Notes
 
 ## Open questions about the spec
-- **Should a nudge be smaller when a key comes up many times in one sequence?** Here it isn't, as in
-  the usual algorithm, so it can overshoot and make the best sequence less likely. Take 400 choices
-  of 0 or 1, keyed by the digit, that aim for 300 ones. With the default settings, four seeds of five
-  miss by 100, where random play misses by about 60, and a rate of 0.01 never misses. Dividing by
-  the number of times would mend that, but would change how fast most problems learn.
+None.
 
 ## Rules that must always hold
 1. Every sequence that I get back is legal, plays to the end, and replays to exactly its score.
@@ -16,11 +12,16 @@
    They're the best that were played.
 5. Pausing changes nothing: the same random numbers give the same result, wherever I pause.
 6. A whole search makes exactly rounds^levels playouts.
+7. A round never raises a weight by more than the learning rate, apart from rounding.
+8. If no sequence plays a key twice, no change is divided: the same random numbers give exactly the
+   sequences and weights that they would without that rule.
 
 ## Other rules
 - Of two sequences with the same score, the one that was played most recently ranks first.
 - Two leaders are distinct when their moves differ, and the order of the moves counts.
 - A playout draws one random number for each move that has an alternative, and none for a forced one.
+- A move is forced only if it's the one legal move. A choice among moves that all have the same key
+  counts as a play of that key.
 - A key that has no entry in the weights weighs 0. Only keys that were options in a sequence that was
   learned from get an entry.
 - On a finished search, `step` does nothing, and `run` returns the best sequence again.

@@ -82,9 +82,13 @@ doesn't count.
 | `learning_rate` | 1.0 | How far a round shifts the weights. Less explores more. |
 | `learn_from` | `:best` | With `:all_leaders`, the rate is shared among a level's leaders. A round takes longer, but on the demo's tour the same number of playouts finds shorter ones. |
 
-**Lower the learning rate if a key comes up many times in one sequence.** Each of those choices
-shifts its weight, so at the default rate a round can overshoot, and the search can do worse than
-random play. If a key comes up n times, try a rate of about 1/n, or put more of the state in the key.
+**If the leader played a key more than once, the round's change to its weight is divided by that
+number,** at every level and rate. So a round never raises a weight by more than the learning rate,
+apart from rounding. Each key has its own number, and forced moves don't count. With `:all_leaders`
+it's the mean over the leaders that the level holds, if that's more than 1. A key that was played
+once, or only passed over, changes in full, so its weight can fall by more than the rate.
+
+The search can only learn what its keys tell apart, so with a poor key it may not beat random play.
 
 ## What's proved
 - Every sequence from `run`, `best` and `leaders` is legal, plays to the end, and has exactly the
@@ -129,6 +133,8 @@ not end. That's a playout's, which ends only if your problem's play does.
 - The chances of the moves, a nudge's arithmetic, and that weights stay finite.
 - That a nudge only raises the weight of a key that was played, and only lowers that of one that was
   passed over.
+- That a key's change is divided by its number of plays, that a round raises no weight by more than
+  the rate, and that nothing is divided if no sequence plays a key twice.
 - That with `:all_leaders`, a leader's rank doesn't change what's learned from it.
 - How ties are broken.
 - That pausing changes nothing when the random numbers vary.

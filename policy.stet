@@ -71,19 +71,33 @@ pub fn Chooser.into_trail(take self) -> Trail<K> { @trail }
 
 // Shifts weight toward the trail's choices. At each one, every other key hands the chosen key a
 // share of the rate that's equal to its chance.
+//
+// The trail may hold the choices of several sequences. If they played a key more than once on
+// average, its change is divided by that mean, or else its many gains would overshoot.
 pub fn nudge<K: Key + Copy + Owned>(
   edit weights: Map<K, F64>,
   trail: Trail<K>,
   rate: LearningRate,
+  sequences: Size = 1,
 ) {
+  require sequences >= 1
+
   positions = trail.keys.map(key => weights.position_or_insert(key, 0.0))
 
   // A key may come up in several choices, so all of the old weights are read before any changes.
   before = positions.map(position => weights.value_at(position))
 
-  // Each key's changes are added up from 0, since large ones that cancel out would round its weight
-  // away. The map holds those sums for now, which saves looking each key up in a second one.
+  // For now the map holds a sum for each key, which saves looking it up in a second one. The first
+  // is of its plays. Reading that sets it back to 0, so a key is only listed once.
   for position in positions { weights.value_at(position) = 0.0 }
+  for choice in trail.choices { weights.value_at(positions[choice.chosen]) += 1.0 }
+  var repeated = List<(Size, F64)>()
+  for choice in trail.choices {
+    plays = replace(edit weights.value_at(positions[choice.chosen]), 0.0)
+    if plays > F64(sequences) { repeated.push((choice.chosen, plays / F64(sequences))) }
+  }
+
+  // Its changes are added up from 0, since large ones that cancel out would round its weight away.
   var odds = copy before
   for choice in trail.choices {
     share_per_odds = rate / weights_to_odds(edit odds[choice.from..choice.to])
@@ -96,6 +110,7 @@ pub fn nudge<K: Key + Copy + Owned>(
     }
   }
 
+  for (at, mean_plays) in repeated { weights.value_at(positions[at]) /= mean_plays }
   after = List.filled_by(positions.size, at => before[at] + weights.value_at(positions[at]))
   for at, position in positions { weights.value_at(position) = after[at] }
 }

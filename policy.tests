@@ -62,13 +62,19 @@ test "a nudge moves weight from the options to the one that was chosen" {
 test "every chance in a nudge comes from the weights before it" {
   var weights = Map<Char, F64>()
   nudge(edit weights, trail_of([(['a', 'b'], 0), (['a', 'b'], 0)]), 1.0)
-  expect weights == Map.of_pairs([('a', 1.0), ('b', -1.0)])
+  expect weights == Map.of_pairs([('a', 0.5), ('b', -1.0)])
 }
 
 test "options that share a key each give up their share" {
   var weights = Map<Char, F64>()
   nudge(edit weights, trail_of([(['a', 'a', 'a', 'b'], 0)]), 1.0)
   expect weights == Map.of_pairs([('a', 0.25), ('b', -0.25)])
+}
+
+test "a choice among options that all share a key counts as a play of it" {
+  var weights = Map<Char, F64>()
+  nudge(edit weights, trail_of([(['a', 'b'], 0), (['a', 'a'], 1)]), 1.0)
+  expect weights == Map.of_pairs([('a', 0.25), ('b', -0.5)])
 }
 
 test "the largest weights stay finite at the largest rate" {
@@ -154,6 +160,6 @@ test "at any rate, a nudge is exactly the usual one if no sequence takes a key t
   rate = share_of(F64(10).pow(F64(exponent)), sequences.size)
   before = Map.of([0, 1, 2, 3], at => (['a', 'b', 'c', 'd'][at], F64(start[at]) / 16.0))
   var weights = copy before
-  nudge(edit weights, trail, rate)
+  nudge(edit weights, trail, rate, sequences.size)
   expect weights == undivided(before, picks, rate)
 }

@@ -306,7 +306,8 @@ fn learn<P: Problem>(edit weights: Map<P.Key, F64>, from: Leaders<P>, settings: 
         trail.extend(leader.trail)
       }
 
-      policy.nudge(edit weights, trail, policy.share_of(settings.learning_rate, from.ranked.size))
+      share = policy.share_of(settings.learning_rate, from.ranked.size)
+      policy.nudge(edit weights, trail, share, sequences: from.ranked.size)
     }
   }
 }
@@ -361,11 +362,12 @@ spec fn is_learned<P: Problem>(
 
   if from.ranked.is_empty() { return false }
   identical(weights, match settings.learn_from {
-    :best => nudged(had, from.ranked[0].trail, settings.learning_rate)
+    :best => nudged(had, from.ranked[0].trail, settings.learning_rate, sequences: 1)
     :all_leaders => nudged(
       had,
       trail_of_all(from.ranked),
       policy.share_of(settings.learning_rate, from.ranked.size),
+      sequences: from.ranked.size,
     )
   })
 }
@@ -382,9 +384,12 @@ fn nudged<K: Key + Copy + Owned>(
   weights: Map<K, F64>,
   trail: Trail<K>,
   rate: LearningRate,
+  sequences: Size,
 ) -> Map<K, F64> {
+  require sequences >= 1
+
   var next = copy weights
-  policy.nudge(edit next, trail, rate)
+  policy.nudge(edit next, trail, rate, sequences)
   next
 }
 
