@@ -4,7 +4,7 @@ import rollout { Problem, Search, Settings, replay }
 import ../demo/tour { Tour }
 
 // Plays `length` moves, each of them one of `width` numbers, and scores their sum.
-data Corridor { length: Int, width: Size }
+data Corridor { length: Int, width: Size, keys_repeat: Bool = false }
 data Position { depth: Int, sum: Int }
 
 Corridor is Problem {
@@ -18,8 +18,11 @@ Corridor is Problem {
     position = Position { depth: position.depth + 1, sum: position.sum + n }
   }
 
-  // Few keys come up twice, so the weights keep growing in number.
-  fn key(self, position: Position, n: Int) -> (Int, Int) { (position.depth, position.sum + n) }
+  // Unless the key is just the number, few come up twice, so the weights keep growing in number.
+  fn key(self, position: Position, n: Int) -> (Int, Int) {
+    if @keys_repeat { (0, n) } else { (position.depth, position.sum + n) }
+  }
+
   fn score(self, position: Position) -> Int { position.sum }
 }
 
@@ -43,6 +46,9 @@ fn main() {
   _ = solve("crowded", Corridor { length: 20, width: 5 }, Settings { leaders: 1000 })
   from_all = Settings { rounds: 3, learn_from: :all_leaders }
   _ = solve("long, from all leaders", Corridor { length: 100_000, width: 2 }, from_all)
+  repeating = Corridor { length: 100_000, width: 2, keys_repeat: true }
+  _ = solve("long, with two keys", repeating, Settings { rounds: 3 })
+  _ = solve("long, with two keys, from all leaders", repeating, from_all)
   _ = solve("many", Corridor { length: 4, width: 3 }, Settings { levels: 3 })
 
   score = solve("tour", Tour.grid(6), Settings { levels: 3, rounds: 30, learn_from: :all_leaders })
