@@ -15,13 +15,23 @@ None.
 7. A round never raises a weight by more than the learning rate, apart from rounding.
 8. If no sequence plays a key twice, no change is divided: the same random numbers give exactly the
    sequences and weights that they would without that rule.
+9. With a shortlist of N, every move that the search plays is legal, and has fewer than N legal moves
+   ahead of it, by a higher hint or by an equal one that's listed earlier.
+10. With no shortlist, if the strength is 0, or if each state gives all its moves the same hint,
+    however large, the same random numbers give exactly the sequences and weights that they would
+    with no hints.
+
+Rules 1 to 8 hold with any hints, strength and shortlist.
 
 ## Other rules
 - Of two sequences with the same score, the one that was played most recently ranks first.
 - Two leaders are distinct when their moves differ, and the order of the moves counts.
 - A playout draws one random number for each move that has an alternative, and none for a forced one.
-- A move is forced only if it's the one legal move. A choice among moves that all have the same key
-  counts as a play of that key.
+- A move is forced only if it's the one option: the one legal move, or the one on a shortlist of 1.
+  A choice among moves that all have the same key counts as a play of that key.
+- Where there's more than one legal move, a playout asks for the hint of each, once. So a hint that's
+  out of range panics even at a strength of 0, or if its move would be left off the shortlist.
+- Hints of 0.0 and -0.0 tie. A move that's listed twice can take two places on the shortlist.
 - A key that has no entry in the weights weighs 0. Only keys that were options in a sequence that was
   learned from get an entry.
 - On a finished search, `step` does nothing, and `run` returns the best sequence again.
