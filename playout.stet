@@ -1,6 +1,6 @@
 // Plays one random sequence from the start to the end.
 
-import ./policy { Chooser, Fraction, Trail }
+import ./policy { Chooser, Fraction, HintStrength, Trail }
 import ./problem { Problem, earns, is_complete, is_legal, state_after }
 
 // Moves that play a problem to its end, and what they score.
@@ -24,6 +24,7 @@ pub fn play_out<P: Problem>(
   problem: P,
   weights: Map<P.Key, F64>,
   random: fn() -> Fraction,
+  strength: HintStrength = 1.0,
 ) -> Playout<P> fails ScoreIsNan {
   claim if succeeds { earns(problem, result.sequence.moves, result.sequence.score) }
   claim if fails { can_score_nan(problem) }
@@ -34,7 +35,16 @@ pub fn play_out<P: Problem>(
 
     options = problem.legal_moves(state)
     if options.is_empty() { break }
-    move = options[chooser.choose(options, option => problem.key(state, option), weights, random)]
+    index = chooser.choose(
+      options,
+      option => problem.key(state, option),
+      option => problem.move_hint(state, option),
+      weights,
+      strength,
+      random,
+    )
+
+    move = options[index]
     if move != move { move_is_not_itself() }
     problem.play(edit state, move)
     moves.push(move)

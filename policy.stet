@@ -1,12 +1,17 @@
-// How weights steer random play, and how they learn from it.
+// How weights and hints steer random play, and how the weights learn from it.
 //
-// A key that has no entry weighs 0, and an option's chance is in proportion to e^weight.
+// An option's chance is in proportion to e^(weight + strength * hint), and a key that has no entry
+// weighs 0.
 
 // A random number.
 pub type Fraction = F64 where 0.0 <= it < 1.0
 
 // The upper limit is far too small to carry a finite weight over to infinity.
 pub type LearningRate = F64 where 0.0 <= it <= 1e100
+
+// With these limits, a strength times the gap between two hints is far from overflowing.
+pub type Hint = F64 where -1e100 <= it <= 1e100
+pub type HintStrength = F64 where 0.0 <= it <= 1e100
 
 // Divides a rate into equal shares, and returns one of them.
 pub fn share_of(rate: LearningRate, shares: Size) -> LearningRate {
@@ -18,8 +23,13 @@ pub fn share_of(rate: LearningRate, shares: Size) -> LearningRate {
 }
 
 // The choices that were made in some play, so that learning from it needn't play it again.
-pub type Trail<K: Key + Copy + Owned> { keys: List<K> = [], choices: List<Choice> = [] }
-  where every at in 0..choices.size { choices[at].to <= keys.size }
+pub type Trail<K: Key + Copy + Owned> {
+  keys: List<K> = [],
+  // One for each key, up to the end of the last choice that had a hint other than 0. So a problem
+  // that gives none pays nothing for them.
+  hints: List<Hint> = [],
+  choices: List<Choice> = [],
+} where every at in 0..choices.size { choices[at].to <= keys.size }
 
 // The options were keys[from..to], and keys[chosen] was taken.
 type Choice { from: Size, to: Size, chosen: Size } where from <= chosen < to
@@ -29,6 +39,11 @@ pub fn Trail.new() -> Trail<K> { Trail {} }
 pub fn Trail.extend(edit self, other: Trail<K>) {
   offset = @keys.size
   @keys.extend(other.keys)
+  if not other.hints.is_empty() {
+    @hints.grow_to(offset, 0.0)
+    @hints.extend(other.hints)
+  }
+
   for Choice { from, to, chosen } in other.choices {
     @choices.push(Choice { from: offset + from, to: offset + to, chosen: offset + chosen })
   }
@@ -44,7 +59,9 @@ pub fn Chooser.choose<K: Key + Copy + Owned, T>(
   edit self,
   options: [T],
   key_of: fn(T) -> K,
+  hint_of: fn(T) -> Hint,
   weights: Map<K, F64>,
+  strength: HintStrength,
   random: fn() -> Fraction,
 ) -> Size {
   require not options.is_empty()
@@ -56,14 +73,26 @@ pub fn Chooser.choose<K: Key + Copy + Owned, T>(
   from = @trail.keys.size
   @odds.clear()
   for option in options {
+    hint = hint_of(option)
+    if hint != 0.0 {
+      @trail.hints.grow_to(@trail.keys.size, 0.0)
+      @trail.hints.push(hint)
+    }
+
     key = key_of(option)
     @odds.push(weights.get(key) else 0.0)
     @trail.keys.push(key)
   }
 
+  to = @trail.keys.size
+  if @trail.hints.size > from {
+    @trail.hints.grow_to(to, 0.0)
+    add_hints(edit @odds, @trail.hints[from..to], strength)
+  }
+
   total = weights_to_odds(edit @odds)
   index = index_at(@odds, random() * total)
-  @trail.choices.push(Choice { from, to: @trail.keys.size, chosen: from + index })
+  @trail.choices.push(Choice { from, to, chosen: from + index })
   index
 }
 
@@ -78,6 +107,7 @@ pub fn nudge<K: Key + Copy + Owned>(
   edit weights: Map<K, F64>,
   trail: Trail<K>,
   rate: LearningRate,
+  strength: HintStrength = 1.0,
   sequences: Size = 1,
 ) {
   require sequences >= 1
@@ -100,6 +130,10 @@ pub fn nudge<K: Key + Copy + Owned>(
   // Its changes are added up from 0, since large ones that cancel out would round its weight away.
   var odds = copy before
   for choice in trail.choices {
+    if choice.to <= trail.hints.size {
+      add_hints(edit odds[choice.from..choice.to], trail.hints[choice.from..choice.to], strength)
+    }
+
     share_per_odds = rate / weights_to_odds(edit odds[choice.from..choice.to])
     chosen = positions[choice.chosen]
     for at in choice.from..choice.to {
@@ -113,6 +147,25 @@ pub fn nudge<K: Key + Copy + Owned>(
   for (at, mean_plays) in repeated { weights.value_at(positions[at]) /= mean_plays }
   after = List.filled_by(positions.size, at => before[at] + weights.value_at(positions[at]))
   for at, position in positions { weights.value_at(position) = after[at] }
+}
+
+// Replaces each option's weight with how far its weight + strength * hint is from the favorite's.
+// The gap in weight and the gap in hint are each worked out first, or else large hints would round
+// the weights away, and large weights the hints.
+fn add_hints(edit values: [F64], hints: [Hint], strength: HintStrength) {
+  require not values.is_empty() and hints.size == values.size
+
+  var favorite_weight = values[0], favorite_hint = hints[0]
+  for at, weight in values {
+    if (weight - favorite_weight) + strength * (hints[at] - favorite_hint) > 0.0 {
+      favorite_weight = weight
+      favorite_hint = hints[at]
+    }
+  }
+
+  for at, hint in hints {
+    values[at] = (values[at] - favorite_weight) + strength * (hint - favorite_hint)
+  }
 }
 
 // Replaces each weight with its odds, and returns their total. The heaviest gets odds of 1, so that

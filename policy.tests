@@ -3,7 +3,14 @@ const largest_fraction = 1.0 - F64.epsilon() / 2.0
 fn choice_among(weights: [F64], fraction: Fraction) -> Size {
   keys = List.filled_by(weights.size, key => key)
   var chooser = Chooser<Int>.new()
-  chooser.choose(keys, key => key, Map.of(keys, key => (key, weights[key])), () => fraction)
+  chooser.choose(
+    keys,
+    key => key,
+    _ => 0.0,
+    Map.of(keys, key => (key, weights[key])),
+    1.0,
+    () => fraction,
+  )
 }
 
 // Each choice is its options' keys, and the index of the one that was taken.
@@ -35,15 +42,22 @@ test "an option with no chance is never taken, even at the ends of the range" {
 test "a key that has no entry weighs 0" {
   weights = Map.of_pairs([('a', 0.0)])
   var chooser = Chooser<Char>.new()
-  expect chooser.choose(['a', 'b'], key => key, weights, () => 0.499) == 0
-  expect chooser.choose(['a', 'b'], key => key, weights, () => 0.5) == 1
+  expect chooser.choose(['a', 'b'], key => key, _ => 0.0, weights, 1.0, () => 0.499) == 0
+  expect chooser.choose(['a', 'b'], key => key, _ => 0.0, weights, 1.0, () => 0.5) == 1
 }
 
 test "the trail has each choice that wasn't forced" {
   var chooser = Chooser<Char>.new()
-  _ = chooser.choose(['a', 'b'], key => key, Map(), () => 0.9)
-  _ = chooser.choose(['c'], key => key, Map(), () => panic("a forced move needs no random number"))
-  _ = chooser.choose(['d', 'a', 'e'], key => key, Map(), () => 0.5)
+  _ = chooser.choose(['a', 'b'], key => key, _ => 0.0, Map(), 1.0, () => 0.9)
+  _ = chooser.choose(
+    ['c'],
+    key => key,
+    _ => 0.0,
+    Map(),
+    1.0,
+    () => panic("a forced move needs no random number"),
+  )
+  _ = chooser.choose(['d', 'a', 'e'], key => key, _ => 0.0, Map(), 1.0, () => 0.5)
   expect chooser.into_trail() == trail_of([(['a', 'b'], 1), (['d', 'a', 'e'], 1)])
 }
 
@@ -160,6 +174,6 @@ test "at any rate, a nudge is exactly the usual one if no sequence takes a key t
   rate = share_of(F64(10).pow(F64(exponent)), sequences.size)
   before = Map.of([0, 1, 2, 3], at => (['a', 'b', 'c', 'd'][at], F64(start[at]) / 16.0))
   var weights = copy before
-  nudge(edit weights, trail, rate, sequences.size)
+  nudge(edit weights, trail, rate, sequences: sequences.size)
   expect weights == undivided(before, picks, rate)
 }

@@ -1,5 +1,7 @@
 // What a user supplies, and what it means for a sequence of moves to solve it.
 
+import ./policy { Hint }
+
 // A one-player problem that's scored after its last move. The value holds what never changes, such
 // as a table of distances, and a State holds what moves change.
 //
@@ -26,6 +28,12 @@ pub trait Problem: Owned {
 
   // The state is the one before the move.
   key(self, state: Self.State, move: Self.Move) -> Self.Key uses nothing
+
+  // How promising the move looks in the state before it, where higher is better. This is only
+  // called on a state that has more than one legal move.
+  //
+  // If this were named `hint`, a problem with its own method of that name would no longer build.
+  move_hint(self, _state: Self.State, _move: Self.Move) -> Hint uses nothing { 0.0 }
 
   // This is only called on a state that has no legal moves.
   score(self, state: Self.State) -> Self.Score uses nothing

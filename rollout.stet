@@ -16,12 +16,14 @@ import ./playout as playouts
 import ./policy { Trail }
 import ./problem as problems
 
-// Your problem: its start, legal moves, keys and final score. README.md lists the members.
+// Your problem: its start, legal moves, keys, final score and any hints. README.md lists them.
 pub trait Problem = problems.Problem
 pub type Sequence<P: Problem> = playouts.Sequence<P>
 pub type Count = leaders.Count
 pub type Fraction = policy.Fraction
 pub type LearningRate = policy.LearningRate
+pub type Hint = policy.Hint
+pub type HintStrength = policy.HintStrength
 pub type ReplayError = problems.ReplayError
 pub type ScoreIsNan = playouts.ScoreIsNan
 
@@ -33,6 +35,8 @@ pub data Settings {
   // How far each round shifts the weights. Less explores more, and 0 learns nothing.
   learning_rate: LearningRate = 1.0,
   learn_from: LearnFrom = :best,
+  // A move's chance is in proportion to e^(weight + hint_strength * hint).
+  hint_strength: HintStrength = 1.0,
 }
 
 // Which of a level's leaders its weights are nudged toward. With `all_leaders` each gets an equal
@@ -142,7 +146,7 @@ pub fn Search.step(edit self, random: fn() -> Fraction) fails ScoreIsNan {
   claim if succeeds and not (old self).is_finished() { @only_learned_at_the_bottom(old self) }
 
   if @is_finished() { return }
-  @record(playouts.play_out(@problem, @weights(), random))
+  @record(playouts.play_out(@problem, @weights(), random, @settings.hint_strength))
 }
 
 // Ends a round of the lowest level with this playout. If that was its last round, it ends one of
@@ -295,8 +299,9 @@ fn learn<P: Problem>(edit weights: Map<P.Key, F64>, from: Leaders<P>, settings: 
   require not from.ranked.is_empty()
   claim is_learned(weights, old weights, from, settings)
 
+  strength = settings.hint_strength
   match settings.learn_from {
-    :best => policy.nudge(edit weights, from.ranked[0].trail, settings.learning_rate)
+    :best => policy.nudge(edit weights, from.ranked[0].trail, settings.learning_rate, strength)
     :all_leaders => {
       // They share one nudge. If each had its own, the last would count for the most.
       var trail = Trail<P.Key>.new()
@@ -307,7 +312,7 @@ fn learn<P: Problem>(edit weights: Map<P.Key, F64>, from: Leaders<P>, settings: 
       }
 
       share = policy.share_of(settings.learning_rate, from.ranked.size)
-      policy.nudge(edit weights, trail, share, sequences: from.ranked.size)
+      policy.nudge(edit weights, trail, share, strength, sequences: from.ranked.size)
     }
   }
 }
@@ -361,12 +366,14 @@ spec fn is_learned<P: Problem>(
   opaque
 
   if from.ranked.is_empty() { return false }
+  strength = settings.hint_strength
   identical(weights, match settings.learn_from {
-    :best => nudged(had, from.ranked[0].trail, settings.learning_rate, sequences: 1)
+    :best => nudged(had, from.ranked[0].trail, settings.learning_rate, strength, sequences: 1)
     :all_leaders => nudged(
       had,
       trail_of_all(from.ranked),
       policy.share_of(settings.learning_rate, from.ranked.size),
+      strength,
       sequences: from.ranked.size,
     )
   })
@@ -384,12 +391,13 @@ fn nudged<K: Key + Copy + Owned>(
   weights: Map<K, F64>,
   trail: Trail<K>,
   rate: LearningRate,
+  strength: HintStrength,
   sequences: Size,
 ) -> Map<K, F64> {
   require sequences >= 1
 
   var next = copy weights
-  policy.nudge(edit next, trail, rate, sequences)
+  policy.nudge(edit next, trail, rate, strength, sequences)
   next
 }
 

@@ -1,5 +1,5 @@
 // Small problems for the other tests to solve.
-import rollout { Problem }
+import rollout { Fraction, Hint, Problem, Search, Settings }
 
 // Pack items, by their indexes, until no more fit. Sequences differ in length, and many tie.
 pub data Knapsack { capacity: u8, items: List<Item> }
@@ -67,4 +67,47 @@ pub Lock is Problem {
     for at, digit in guess { points += Int(digit == @code[at]) }
     points
   }
+}
+
+// Order one dish from each course. A dish is its index, which is also its key, and the menu gives
+// its hint. Later dishes score more.
+pub data Menu { courses: List<List<F64>> }
+
+pub Menu is Problem {
+  fn start(self) -> List<Int> { [] }
+
+  fn legal_moves(self, meal: List<Int>) -> List<Int> {
+    course = @courses.get(meal.size) else return []
+    List.filled_by(course.size, dish => dish)
+  }
+
+  fn play(self, edit meal: List<Int>, dish: Int) { meal.push(dish) }
+  fn key(self, _meal: List<Int>, dish: Int) -> Int { dish }
+  fn move_hint(self, meal: List<Int>, dish: Int) -> Hint { @courses[meal.size][dish] }
+  fn score(self, meal: List<Int>) -> Int { meal.sum() }
+}
+
+pub data Outcome { moves: List<Int>, weights: Map<Int, F64> }
+
+// Runs a search, which has to draw exactly these random numbers.
+pub fn Menu.searched(
+  self,
+  numbers: [Fraction],
+  settings: Settings = Settings { levels: 1, rounds: 1 },
+  start: [(Int, F64)] = [],
+) -> Outcome {
+  var search = Search.from_weights(self, Map.of_pairs(start), settings), drawn = 0
+  best = search.run(() => {
+    drawn += 1
+    numbers[drawn - 1]
+  })
+
+  expect drawn == numbers.size
+  Outcome { moves: best.moves, weights: search.weights() }
+}
+
+// Whether the keys 0, 1 and so on have these weights to within 1e-9, and no others have an entry.
+pub fn Outcome.weighs(self, expected: [F64]) -> Bool {
+  @weights.size == expected.size
+    and @weights.all((key, weight) => (weight - expected[key]).abs() < 1e-9)
 }

@@ -1,7 +1,8 @@
 // The defaults, limits and messages that README.md and NOTES.md promise.
 import random
 import rollout {
-  Count, Fraction, LearningRate, ReplayError, ScoreIsNan, Search, Settings, WeightIsNotFinite,
+  Count, Fraction, Hint, HintStrength, LearningRate, ReplayError, ScoreIsNan, Search, Settings,
+  WeightIsNotFinite,
 }
 import sim
 import tasks
@@ -13,6 +14,7 @@ const documented = Settings {
   leaders: 4,
   learning_rate: 1.0,
   learn_from: :best,
+  hint_strength: 1.0,
 }
 
 test "the default settings are the documented ones" { expect Settings {} == documented }
@@ -59,6 +61,16 @@ test "a search panics if it's given any other random number" {
 test "a learning rate is from 0 to 1e100" {
   expect LearningRate.of(each(0.0, 1e100)) is not none
   expect LearningRate.of(each(-just_above(0.0), just_above(1e100), 0.0 / 0.0)) is none
+}
+
+test "a hint is from -1e100 to 1e100" {
+  expect Hint.of(each(-1e100, 0.0, 1e100)) is not none
+  expect Hint.of(each(-just_above(1e100), just_above(1e100), 0.0 / 0.0)) is none
+}
+
+test "a hint strength is from 0 to 1e100" {
+  expect HintStrength.of(each(0.0, 1e100)) is not none
+  expect HintStrength.of(each(-just_above(0.0), just_above(1e100), 0.0 / 0.0)) is none
 }
 
 test "there's at least one level, one round and one leader" {

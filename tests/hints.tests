@@ -1,0 +1,97 @@
+// How hints steer play and learning.
+import rollout { Problem, Search, Settings }
+import sim
+import tasks
+import ./puzzles { Menu }
+
+const ln_3 = F64(3).ln()
+const once = Settings { levels: 1, rounds: 1 }
+
+// The chances are 1/4 and 3/4.
+const pair = Menu { courses: [[0.0, ln_3]] }
+
+test "a move's chance is in proportion to e^hint, both in play and in learning" {
+  first = pair.searched([0.2])
+  expect first.moves == [0] and first.weighs([0.75, -0.75])
+  second = pair.searched([0.3])
+  expect second.moves == [1] and second.weighs([-0.25, 0.25])
+}
+
+test "the strength multiplies the hints" {
+  doubled = pair.searched([0.2], Settings { ..once, hint_strength: 2.0 })
+  expect doubled.moves == [1] and doubled.weighs([-0.1, 0.1])
+  ignored = pair.searched([0.3], Settings { ..once, hint_strength: 0.0 })
+  expect ignored.moves == [0] and ignored.weighs([0.5, -0.5])
+}
+
+test "a weight counts along with a hint, and doesn't take it in" {
+  outcome = pair.searched([0.3], start: [(0, ln_3)])
+  expect outcome.moves == [0] and outcome.weighs([ln_3 + 0.5, -0.5])
+}
+
+test "learning from all leaders uses the hints" {
+  outcome = pair.searched([0.2, 0.9], Settings { levels: 1, rounds: 2, learn_from: :all_leaders })
+  expect outcome.weighs([0.6509789730, -0.6509789730])
+}
+
+test "learning uses the hints of each state, though its keys come up in others" {
+  outcome = Menu { courses: each([[0.0, ln_3], [0.0, 0.0]], [[0.0, 0.0], [0.0, ln_3]]) }.searched([
+    0.9, 0.9,
+  ])
+  expect outcome.moves == [1, 1] and outcome.weighs([-0.75, 0.375])
+}
+
+test "large hints don't round the weights away" {
+  outcome = Menu { courses: [[1e17, 1e17]] }.searched([0.6], start: [(0, ln_3)])
+  expect outcome.moves == [0] and outcome.weighs([ln_3 + 0.25, -0.25])
+}
+
+test "large weights don't round the hints away" {
+  weight = each(1e17, -1e17, F64.max_value())
+  expect pair.searched([0.24], start: [(0, weight), (1, weight)]).moves == [0]
+  expect pair.searched([0.26], start: [(0, weight), (1, weight)]).moves == [1]
+}
+
+test "a move that has no chance doesn't blur the others', whatever its weight and hint" {
+  (weight, hint) = each((-1e30, 1e17), (1e17, -1e30))
+  menu = Menu { courses: [[hint, 0.0, ln_3]] }
+  expect menu.searched([0.24], start: [(0, weight)]).moves == [1]
+  expect menu.searched([0.26], start: [(0, weight)]).moves == [2]
+}
+
+fn order_alone(hints: List<F64>, hint_strength: F64) -> List<Int> {
+  tasks.isolated(() => {
+    var search = Search(Menu { courses: [hints] }, Settings { ..once, hint_strength })
+    search.run(() => 0.6).moves
+  })
+}
+
+test "a hint that's out of range panics, unless its move is the only legal one" {
+  (hint, strength) = (each(0.0 / 0.0, F64.infinity(), 1e101, -1e101), each(0.0, 1.0))
+  sim.allow_panics(1)
+  expect order_alone([hint], strength) == [0]
+  expect order_alone([1e17, 1e17], strength) == [1]
+  expect order_alone([1e17, hint], strength) fails tasks.StopReport { .. }
+}
+
+// One move, in a problem that was written before there were hints.
+data Riddle {}
+
+fn Riddle.hint(self) -> Str { "it has four legs in the morning" }
+
+Riddle is Problem {
+  fn start(self) -> Bool { false }
+
+  fn legal_moves(self, is_answered: Bool) -> List<Int> {
+    if is_answered { [] } else { [0, 1] }
+  }
+
+  fn play(self, edit is_answered: Bool, _answer: Int) { is_answered = true }
+  fn key(self, _is_answered: Bool, answer: Int) -> Int { answer }
+  fn score(self, _is_answered: Bool) -> Int { 0 }
+}
+
+test "a problem that gives no hints has hints of 0, and may have its own method named hint" {
+  expect Riddle {}.move_hint(false, each(0, 1)) == 0.0
+  expect Riddle {}.hint().starts_with("it has")
+}
