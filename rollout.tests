@@ -23,10 +23,11 @@ test "at any level and rate, a round raises no weight by more than the rate" (
   leaders: Few,
   learn_from: LearnFrom,
   exponent: Exponent,
+  hint_strength: HintStrength,
   seed: u32,
 ) {
   learning_rate = F64(10).pow(F64(exponent))
-  settings = Settings { levels, rounds, leaders, learning_rate, learn_from }
+  settings = Settings { levels, rounds, leaders, learning_rate, learn_from, hint_strength }
   var search = Search(knapsack, settings), rng = random.new(seed)
   while not search.is_finished() {
     before = search.levels.map(level => level.weights)

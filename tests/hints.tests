@@ -1,5 +1,6 @@
 // How hints steer play and learning.
-import rollout { Problem, Search, Settings }
+import random
+import rollout { Hint, HintStrength, LearnFrom, Problem, Search, Settings }
 import sim
 import tasks
 import ./puzzles { Menu }
@@ -35,9 +36,8 @@ test "learning from all leaders uses the hints" {
 }
 
 test "learning uses the hints of each state, though its keys come up in others" {
-  outcome = Menu { courses: each([[0.0, ln_3], [0.0, 0.0]], [[0.0, 0.0], [0.0, ln_3]]) }.searched([
-    0.9, 0.9,
-  ])
+  menu = Menu { courses: each([[0.0, ln_3], [0.0, 0.0]], [[0.0, 0.0], [0.0, ln_3]]) }
+  outcome = menu.searched([0.9, 0.9])
   expect outcome.moves == [1, 1] and outcome.weighs([-0.75, 0.375])
 }
 
@@ -57,6 +57,72 @@ test "a move that has no chance doesn't blur the others', whatever its weight an
   menu = Menu { courses: [[hint, 0.0, ln_3]] }
   expect menu.searched([0.24], start: [(0, weight)]).moves == [1]
   expect menu.searched([0.26], start: [(0, weight)]).moves == [2]
+}
+
+test "weights stay finite in a whole search at the limits" {
+  most = F64.max_value()
+  start = Map.of_pairs([(0, each(0.0, most, -most)), (1, each(0.0, most, -most)), (2, -most)])
+  menu = Menu { courses: [[-1e100, 1e100, 1e100], [1e100, 3e99, -1e100], [-1e100, -1e100, 1.0]] }
+  settings = Settings {
+    rounds: 4,
+    learning_rate: 1e100,
+    learn_from: each(LearnFrom.all),
+    hint_strength: each(1.0, 1e100),
+  }
+
+  var search = Search.from_weights(menu, start, settings), rng = random.new(1)
+  while not search.is_finished() {
+    search.step(() => rng.float())
+    expect search.weights().all((_, weight) => weight.is_finite())
+  }
+}
+
+// The leaders' moves and the weights' bits after each playout, and the next random number.
+fn history_of(menu: Menu, settings: Settings, start: [i8], seed: u32) -> List<Text> {
+  weights = Map.of_pairs(List.filled_by(start.size, dish => (dish, F64(start[dish]) / 10.0)))
+  var search = Search.from_weights(menu, weights, settings), rng = random.new(seed)
+  var history = List<Text>()
+  while not search.is_finished() {
+    search.step(() => rng.float())
+    bits = search.weights().map((key, weight) => (key, weight.bits()))
+    history.push("{search.leaders().map(leader => leader.moves)} {bits}")
+  }
+
+  history.push("{rng.next()}")
+  history
+}
+
+fn Menu.without_hints(self) -> Menu {
+  Menu { courses: @courses.map(course => List.filled(course.size, 0.0)) }
+}
+
+type Few = Int where 1 <= it <= 3
+
+test "at a strength of 0, hints change nothing, to the last digit" (
+  courses: List<List<Hint>>,
+  start: List<i8>,
+  levels: Few,
+  learn_from: LearnFrom,
+  seed: u32,
+) {
+  menu = Menu { courses: courses.map(course => course.map(hint => F64(hint))) }
+  settings = Settings { levels, rounds: 3, learn_from, hint_strength: 0.0 }
+  expect history_of(menu, settings, start, seed)
+    == history_of(menu.without_hints(), settings, start, seed)
+}
+
+test "if each state's hints are all the same, they change nothing, to the last digit" (
+  courses: List<(Few, Hint)>,
+  start: List<i8>,
+  levels: Few,
+  learn_from: LearnFrom,
+  hint_strength: HintStrength,
+  seed: u32,
+) {
+  menu = Menu { courses: courses.map(((dishes, hint)) => List.filled(dishes, F64(hint))) }
+  settings = Settings { levels, rounds: 3, learn_from }
+  expect history_of(menu, Settings { ..settings, hint_strength }, start, seed)
+    == history_of(menu.without_hints(), settings, start, seed)
 }
 
 fn order_alone(hints: List<F64>, hint_strength: F64) -> List<Int> {

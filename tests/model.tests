@@ -8,11 +8,18 @@ type Few = Int where 1 <= it <= 3
 type Weights = Map<Int, F64>
 data Found { score: Int, moves: List<Int> }
 
-fn odds_of(knapsack: Knapsack, weights: Weights, packed: List<Int>, move: Int) -> F64 {
-  (weights.get(knapsack.key(packed, move)) else 0.0).exp()
+fn odds_of(
+  knapsack: Knapsack,
+  settings: Settings,
+  weights: Weights,
+  packed: List<Int>,
+  move: Int,
+) -> F64 {
+  weight = weights.get(knapsack.key(packed, move)) else 0.0
+  (weight + settings.hint_strength * knapsack.move_hint(packed, move)).exp()
 }
 
-fn plain_playout(knapsack: Knapsack, weights: Weights, edit rng: Rng) -> Found {
+fn plain_playout(knapsack: Knapsack, settings: Settings, weights: Weights, edit rng: Rng) -> Found {
   var packed = List<Int>()
   loop {
     legal = knapsack.legal_moves(packed)
@@ -20,7 +27,7 @@ fn plain_playout(knapsack: Knapsack, weights: Weights, edit rng: Rng) -> Found {
       return Found { score: knapsack.score(packed), moves: packed }
     }
 
-    odds = legal.map(move => odds_of(knapsack, weights, packed, move))
+    odds = legal.map(move => odds_of(knapsack, settings, weights, packed, move))
     var left = if legal.size == 1 { 0.0 } else { rng.float() * odds.sum() }, index = 0
     while left >= odds[index] {
       left -= odds[index]
@@ -31,17 +38,18 @@ fn plain_playout(knapsack: Knapsack, weights: Weights, edit rng: Rng) -> Found {
   }
 }
 
-fn adapted(knapsack: Knapsack, weights: Weights, examples: [Found], rate: F64) -> Weights {
+fn adapted(knapsack: Knapsack, settings: Settings, weights: Weights, examples: [Found]) -> Weights {
+  rate = settings.learning_rate / F64(examples.size)
   var changes = Weights(), plays = Map<Int, Int>()
   for example in examples {
     for at, chosen in example.moves {
       packed = copy example.moves[..at]
       legal = knapsack.legal_moves(packed)
-      total = legal.sum(move => odds_of(knapsack, weights, packed, move))
+      total = legal.sum(move => odds_of(knapsack, settings, weights, packed, move))
       if legal.size > 1 { plays.increment(knapsack.key(packed, chosen)) }
       changes.get_or_insert(knapsack.key(packed, chosen), 0.0) += rate
       for move in legal {
-        chance = odds_of(knapsack, weights, packed, move) / total
+        chance = odds_of(knapsack, settings, weights, packed, move) / total
         changes.get_or_insert(knapsack.key(packed, move), 0.0) -= rate * chance
       }
     }
@@ -66,7 +74,7 @@ fn plain_search(
   edit history: List<Found>,
 ) -> (Found, Weights) {
   if level == 0 {
-    found = plain_playout(knapsack, start, edit rng)
+    found = plain_playout(knapsack, settings, start, edit rng)
     history.push(found)
     return (found, start)
   }
@@ -81,7 +89,7 @@ fn plain_search(
       :all_leaders => best_few(history[first..], settings.leaders)
     }
 
-    weights = adapted(knapsack, weights, examples, settings.learning_rate / F64(examples.size))
+    weights = adapted(knapsack, settings, weights, examples)
   }
 
   (best, weights)
@@ -128,9 +136,11 @@ test "it matches the plain version on any knapsack" (
   rounds: Few,
   leaders: Few,
   learn_from: LearnFrom,
+  strength: u8,
   seed: u32,
 ) {
-  settings = Settings { levels, rounds, leaders, learning_rate: 0.5, learn_from }
+  hint_strength = F64(strength) / 64.0
+  settings = Settings { levels, rounds, leaders, learning_rate: 0.5, learn_from, hint_strength }
   check_against_model(knapsack, settings, seed)
 }
 
@@ -145,4 +155,17 @@ test "it matches the plain version on longer searches" {
   }
 
   check_against_model(picnic(), settings, each(1, 2))
+}
+
+test "it matches the plain version on longer searches with hints" {
+  (levels, rounds) = each((1, 60), (2, 12), (3, 5))
+  settings = Settings {
+    levels,
+    rounds,
+    learn_from: each(LearnFrom.all),
+    hint_strength: each(0.0, 0.7),
+  }
+
+  // With the second, some states have only hints of 0.
+  check_against_model(picnic(each([1, -2, 0, 3, 1], [0, 0, 0, 0, 0, 0, 2])), settings, each(1, 2))
 }

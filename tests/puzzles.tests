@@ -2,8 +2,9 @@
 import rollout { Fraction, Hint, Problem, Search, Settings }
 
 // Pack items, by their indexes, until no more fit. Sequences differ in length, and many tie.
-pub data Knapsack { capacity: u8, items: List<Item> }
+pub data Knapsack { capacity: u8, items: List<Item>, hints: List<SmallHint> = [] }
 pub data Item { size: u8, value: i8 }
+pub type SmallHint = Int where -3 <= it <= 3
 
 pub Knapsack is Problem {
   fn start(self) -> List<Int> { [] }
@@ -23,14 +24,20 @@ pub Knapsack is Problem {
   // Several moves can have one key, both in one state and along a sequence.
   fn key(self, _packed: List<Int>, index: Int) -> Int { @items[index].size % 4 }
 
+  // An item's hint changes from one state to the next, and many tie.
+  fn move_hint(self, packed: List<Int>, index: Int) -> Hint {
+    if @hints.is_empty() { 0.0 } else { F64(@hints[(packed.size + index) % @hints.size]) }
+  }
+
   fn score(self, packed: List<Int>) -> Int { packed.sum(index => Int(@items[index].value)) }
 }
 
-pub fn picnic() -> Knapsack {
+pub fn picnic(hints: List<SmallHint> = []) -> Knapsack {
   items = [(6, 30), (3, 14), (4, 16), (2, 9), (5, 20), (1, -2)]
   Knapsack {
     capacity: 10,
     items: items.map(((size, value)) => Item { size: u8(size), value: i8(value) }),
+    hints,
   }
 }
 
