@@ -3,9 +3,8 @@
 part proofs/comparing, proofs/runners_up
 
 import ./playout { Playout, Sequence }
+import ./policy { Count }
 import ./problem { Problem, earns }
-
-pub type Count = Int where it >= 1
 
 // They're ranked best first. Of two that tie, the one that was offered later comes first, which
 // lets a search drift among sequences that score the same.

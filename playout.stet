@@ -1,7 +1,8 @@
 // Plays one random sequence from the start to the end.
 
-import ./policy { Chooser, Fraction, HintStrength, Trail }
+import ./policy { Chooser, Count, Fraction, HintStrength, Trail }
 import ./problem { Problem, earns, is_complete, is_legal, state_after }
+import ./shortlist { shortlisted }
 
 // Moves that play a problem to its end, and what they score.
 pub data Sequence<P: Problem> { score: P.Score, moves: List<P.Move> }
@@ -25,6 +26,7 @@ pub fn play_out<P: Problem>(
   weights: Map<P.Key, F64>,
   random: fn() -> Fraction,
   strength: HintStrength = 1.0,
+  shortlist: Count? = none,
 ) -> Playout<P> fails ScoreIsNan {
   claim if succeeds { earns(problem, result.sequence.moves, result.sequence.score) }
   claim if fails { can_score_nan(problem) }
@@ -33,18 +35,10 @@ pub fn play_out<P: Problem>(
   loop {
     invariant identical(state, state_after(problem, moves)) and is_legal(problem, moves)
 
-    options = problem.legal_moves(state)
-    if options.is_empty() { break }
-    index = chooser.choose(
-      options,
-      option => problem.key(state, option),
-      option => problem.move_hint(state, option),
-      weights,
-      strength,
-      random,
-    )
-
-    move = options[index]
+    legal = problem.legal_moves(state)
+    if legal.is_empty() { break }
+    move =
+      legal[choose_move(problem, state, legal, edit chooser, weights, random, strength, shortlist)]
     if move != move { move_is_not_itself() }
     problem.play(edit state, move)
     moves.push(move)
@@ -53,6 +47,44 @@ pub fn play_out<P: Problem>(
   score = problem.score(state)
   if score != score { fail ScoreIsNan {} }
   Playout { sequence: Sequence { score, moves }, trail: chooser.into_trail() }
+}
+
+// Returns the index of one of the state's legal moves.
+fn choose_move<P: Problem>(
+  problem: P,
+  state: P.State,
+  legal: [P.Move],
+  edit chooser: Chooser<P.Key>,
+  weights: Map<P.Key, F64>,
+  random: fn() -> Fraction,
+  strength: HintStrength,
+  shortlist: Count?,
+) -> Size {
+  require not legal.is_empty()
+  claim result < legal.size
+
+  if shortlist is some(places) and places < legal.size {
+    hints = legal.map(move => problem.move_hint(state, move))
+    options = shortlisted(hints, places)
+    chosen = chooser.choose(
+      options,
+      index => problem.key(state, legal[index]),
+      index => hints[index],
+      weights,
+      strength,
+      random,
+    )
+    return options[chosen]
+  }
+
+  chooser.choose(
+    legal,
+    move => problem.key(state, move),
+    move => problem.move_hint(state, move),
+    weights,
+    strength,
+    random,
+  )
 }
 
 // The package's only two panics. They have names so that proved.stet can rule out all others.

@@ -3,6 +3,8 @@
 // An option's chance is in proportion to e^(weight + strength * hint), and a key that has no entry
 // weighs 0.
 
+pub type Count = Int where it >= 1
+
 // A random number.
 pub type Fraction = F64 where 0.0 <= it < 1.0
 

@@ -19,7 +19,7 @@ import ./problem as problems
 // Your problem: its start, legal moves, keys, final score and any hints. README.md lists them.
 pub trait Problem = problems.Problem
 pub type Sequence<P: Problem> = playouts.Sequence<P>
-pub type Count = leaders.Count
+pub type Count = policy.Count
 pub type Fraction = policy.Fraction
 pub type LearningRate = policy.LearningRate
 pub type Hint = policy.Hint
@@ -37,6 +37,9 @@ pub data Settings {
   learn_from: LearnFrom = :best,
   // A move's chance is in proportion to e^(weight + hint_strength * hint).
   hint_strength: HintStrength = 1.0,
+  // If it's given, a state's options are only this many of its legal moves: those with the highest
+  // hints. That can rule out the best sequence.
+  shortlist: Count? = none,
 }
 
 // Which of a level's leaders its weights are nudged toward. With `all_leaders` each gets an equal
@@ -146,7 +149,9 @@ pub fn Search.step(edit self, random: fn() -> Fraction) fails ScoreIsNan {
   claim if succeeds and not (old self).is_finished() { @only_learned_at_the_bottom(old self) }
 
   if @is_finished() { return }
-  @record(playouts.play_out(@problem, @weights(), random, @settings.hint_strength))
+  @record(
+    playouts.play_out(@problem, @weights(), random, @settings.hint_strength, @settings.shortlist)
+  )
 }
 
 // Ends a round of the lowest level with this playout. If that was its last round, it ends one of

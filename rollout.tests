@@ -24,10 +24,20 @@ test "at any level and rate, a round raises no weight by more than the rate" (
   learn_from: LearnFrom,
   exponent: Exponent,
   hint_strength: HintStrength,
+  shortlist: Few?,
   seed: u32,
 ) {
   learning_rate = F64(10).pow(F64(exponent))
-  settings = Settings { levels, rounds, leaders, learning_rate, learn_from, hint_strength }
+  settings = Settings {
+    levels,
+    rounds,
+    leaders,
+    learning_rate,
+    learn_from,
+    hint_strength,
+    shortlist,
+  }
+
   var search = Search(knapsack, settings), rng = random.new(seed)
   while not search.is_finished() {
     before = search.levels.map(level => level.weights)

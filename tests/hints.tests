@@ -125,19 +125,20 @@ test "if each state's hints are all the same, they change nothing, to the last d
     == history_of(menu.without_hints(), settings, start, seed)
 }
 
-fn order_alone(hints: List<F64>, hint_strength: F64) -> List<Int> {
+fn order_alone(hints: List<F64>, settings: Settings) -> List<Int> {
   tasks.isolated(() => {
-    var search = Search(Menu { courses: [hints] }, Settings { ..once, hint_strength })
+    var search = Search(Menu { courses: [hints] }, settings)
     search.run(() => 0.6).moves
   })
 }
 
 test "a hint that's out of range panics, unless its move is the only legal one" {
-  (hint, strength) = (each(0.0 / 0.0, F64.infinity(), 1e101, -1e101), each(0.0, 1.0))
+  hint = each(0.0 / 0.0, F64.infinity(), 1e101, -1e101)
+  settings = Settings { ..once, hint_strength: each(0.0, 1.0), shortlist: each(none, some(1)) }
   sim.allow_panics(1)
-  expect order_alone([hint], strength) == [0]
-  expect order_alone([1e17, 1e17], strength) == [1]
-  expect order_alone([1e17, hint], strength) fails tasks.StopReport { .. }
+  expect order_alone([hint], settings) == [0]
+  expect order_alone([1e17, 1e17], settings) == if settings.shortlist is none { [1] } else { [0] }
+  expect order_alone([1e17, hint], settings) fails tasks.StopReport { .. }
 }
 
 // One move, in a problem that was written before there were hints.

@@ -19,22 +19,37 @@ fn odds_of(
   (weight + settings.hint_strength * knapsack.move_hint(packed, move)).exp()
 }
 
+// The legal moves that have fewer ahead of them than the shortlist has places.
+fn options_of(knapsack: Knapsack, settings: Settings, packed: List<Int>) -> List<Int> {
+  legal = knapsack.legal_moves(packed)
+  places = settings.shortlist else return legal
+  var options = List<Int>()
+  for at, move in legal {
+    hint = knapsack.move_hint(packed, move)
+    higher = legal.count(other => knapsack.move_hint(packed, other) > hint)
+    equal_and_earlier = legal[..at].count(other => knapsack.move_hint(packed, other) == hint)
+    if higher + equal_and_earlier < places { options.push(move) }
+  }
+
+  options
+}
+
 fn plain_playout(knapsack: Knapsack, settings: Settings, weights: Weights, edit rng: Rng) -> Found {
   var packed = List<Int>()
   loop {
-    legal = knapsack.legal_moves(packed)
-    if legal.is_empty() {
+    options = options_of(knapsack, settings, packed)
+    if options.is_empty() {
       return Found { score: knapsack.score(packed), moves: packed }
     }
 
-    odds = legal.map(move => odds_of(knapsack, settings, weights, packed, move))
-    var left = if legal.size == 1 { 0.0 } else { rng.float() * odds.sum() }, index = 0
+    odds = options.map(move => odds_of(knapsack, settings, weights, packed, move))
+    var left = if options.size == 1 { 0.0 } else { rng.float() * odds.sum() }, index = 0
     while left >= odds[index] {
       left -= odds[index]
       index += 1
     }
 
-    packed.push(legal[index])
+    packed.push(options[index])
   }
 }
 
@@ -44,11 +59,11 @@ fn adapted(knapsack: Knapsack, settings: Settings, weights: Weights, examples: [
   for example in examples {
     for at, chosen in example.moves {
       packed = copy example.moves[..at]
-      legal = knapsack.legal_moves(packed)
-      total = legal.sum(move => odds_of(knapsack, settings, weights, packed, move))
-      if legal.size > 1 { plays.increment(knapsack.key(packed, chosen)) }
+      options = options_of(knapsack, settings, packed)
+      total = options.sum(move => odds_of(knapsack, settings, weights, packed, move))
+      if options.size > 1 { plays.increment(knapsack.key(packed, chosen)) }
       changes.get_or_insert(knapsack.key(packed, chosen), 0.0) += rate
-      for move in legal {
+      for move in options {
         chance = odds_of(knapsack, settings, weights, packed, move) / total
         changes.get_or_insert(knapsack.key(packed, move), 0.0) -= rate * chance
       }
@@ -137,10 +152,20 @@ test "it matches the plain version on any knapsack" (
   leaders: Few,
   learn_from: LearnFrom,
   strength: u8,
+  shortlist: Few?,
   seed: u32,
 ) {
   hint_strength = F64(strength) / 64.0
-  settings = Settings { levels, rounds, leaders, learning_rate: 0.5, learn_from, hint_strength }
+  settings = Settings {
+    levels,
+    rounds,
+    leaders,
+    learning_rate: 0.5,
+    learn_from,
+    hint_strength,
+    shortlist,
+  }
+
   check_against_model(knapsack, settings, seed)
 }
 
@@ -164,6 +189,7 @@ test "it matches the plain version on longer searches with hints" {
     rounds,
     learn_from: each(LearnFrom.all),
     hint_strength: each(0.0, 0.7),
+    shortlist: each(none, some(3)),
   }
 
   // With the second, some states have only hints of 0.

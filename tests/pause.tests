@@ -34,9 +34,10 @@ test "run draws the same numbers as steps do, and leaves the same search, from a
   levels: Few,
   rounds: Few,
   learn_from: LearnFrom,
+  shortlist: Few?,
   seed: u32,
 ) {
-  start = Search(knapsack, Settings { levels, rounds, leaders: 2, learn_from })
+  start = Search(knapsack, Settings { levels, rounds, leaders: 2, learn_from, shortlist })
   var stepped = copy start, rng = random.new(seed), pauses = [(start, rng)].list()
   while not stepped.is_finished() {
     stepped.step(() => rng.float())

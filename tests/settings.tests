@@ -15,6 +15,7 @@ const documented = Settings {
   learning_rate: 1.0,
   learn_from: :best,
   hint_strength: 1.0,
+  shortlist: none,
 }
 
 test "the default settings are the documented ones" { expect Settings {} == documented }
@@ -73,7 +74,7 @@ test "a hint strength is from 0 to 1e100" {
   expect HintStrength.of(each(-just_above(0.0), just_above(1e100), 0.0 / 0.0)) is none
 }
 
-test "there's at least one level, one round and one leader" {
+test "there's at least one level, one round, one leader and one place on a shortlist" {
   expect Count.of(each(1, Int.max_value())) is not none
   expect Count.of(each(0, -1)) is none
 }

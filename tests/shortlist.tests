@@ -1,0 +1,79 @@
+// Which moves a shortlist leaves as options.
+import random
+import rollout { Hint, Problem, Search, Settings, replay }
+import ./puzzles { Menu }
+
+const once = Settings { levels: 1, rounds: 1 }
+
+test "the options are the moves with the highest hints, in their order, and ties go to the earlier" {
+  menu = Menu { courses: [[1.0, 5.0, 1.0, 0.0, 1.0]] }
+  (number, dish) = each((0.1, 0), (0.5, 1), (0.9, 2))
+  outcome =
+    menu.searched([number], Settings { ..once, hint_strength: 0.0, shortlist: 3 }, [(4, 100.0)])
+  expect outcome.moves == [dish]
+  for key in 0..3 {
+    expect (outcome.weights[key] - if key == dish { 2.0 / 3.0 } else { -1.0 / 3.0 }).abs() < 1e-9
+  }
+
+  expect not outcome.weights.has(3) and outcome.weights[4] == 100.0
+  expect replay(menu, [3]) == 3
+}
+
+test "the hints steer play and learning among the options" {
+  menu = Menu { courses: [[0.0, F64(3).ln(), -0.001]] }
+  outcome = menu.searched([0.2], Settings { ..once, shortlist: 2 })
+  expect outcome.moves == [0] and outcome.weighs([0.75, -0.75])
+}
+
+test "if all of the hints tie, the first moves get the places" {
+  menu = Menu { courses: [each([0.0, 0.0, 0.0], [-0.0, -0.0, 0.0], [1e100, 1e100, 1e100])] }
+  outcome = menu.searched([0.99], Settings { ..once, shortlist: 2 })
+  expect outcome.moves == [1] and outcome.weighs([-0.5, 0.5])
+}
+
+test "a shortlist with room for every move changes nothing" {
+  menu = Menu { courses: [[0.5, -1.0, 2.0], [1.0, 0.0]] }
+  settings = Settings { ..once, shortlist: each(3, 4, Int.max_value()) }
+  expect menu.searched([0.2, 0.9], settings) == menu.searched([0.2, 0.9])
+}
+
+// A round trip from stop 0, whose hint is minus the distance to the next stop.
+data Trip { stops: Size }
+data Route { at: Int, unvisited: List<Int>, length: F64 }
+
+fn distance(from: Int, to: Int) -> F64 {
+  (dx, dy) = (37 * to % 101 - 37 * from % 101, to * to % 103 - from * from % 103)
+  F64(dx * dx + dy * dy).sqrt()
+}
+
+Trip is Problem {
+  fn start(self) -> Route {
+    Route { at: 0, unvisited: List.filled_by(@stops - 1, n => n + 1), length: 0.0 }
+  }
+
+  fn legal_moves(self, route: Route) -> List<Int> { route.unvisited }
+
+  fn play(self, edit route: Route, next: Int) {
+    route.length += distance(route.at, next)
+    route.unvisited.retain(stop => stop != next)
+    route.at = next
+  }
+
+  fn key(self, route: Route, next: Int) -> (Int, Int) { (route.at, next) }
+  fn move_hint(self, route: Route, next: Int) -> Hint { -distance(route.at, next) }
+  fn score(self, route: Route) -> F64 { -(route.length + distance(route.at, 0)) }
+}
+
+test "a shortlist of 1 gives greedy play, which draws no number and learns nothing" {
+  var search = Search(Trip { stops: 60 }, Settings { rounds: 3, shortlist: 1 })
+  best = search.run(() => panic("every move is forced"))
+  expect search.playouts == 9 and search.leaders() == [best] and search.weights().is_empty()
+  expect (-best.score).to_fixed(3) == "825.386"
+}
+
+test "hints find a trip of 60 stops that's under 720 long, with or without a shortlist" {
+  set_time_limit(120s)
+  settings = Settings { hint_strength: 0.4, shortlist: each(none, some(5)) }
+  var search = Search(Trip { stops: 60 }, settings), rng = random.new(each(1, 2, 3))
+  expect -search.run(() => rng.float()).score < 720.0
+}
