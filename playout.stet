@@ -1,8 +1,8 @@
 // Plays one random sequence from the start to the end.
 
-import ./policy { Chooser, Count, Fraction, HintStrength, Trail }
+import ./policy { Chooser, Count, Fraction, Hint, HintStrength, Trail }
 import ./problem { Problem, earns, is_complete, is_legal, state_after }
-import ./shortlist { shortlisted }
+import ./shortlist { count_ahead, shortlisted }
 
 // Moves that play a problem to its end, and what they score.
 pub data Sequence<P: Problem> { score: P.Score, moves: List<P.Move> }
@@ -29,11 +29,16 @@ pub fn play_out<P: Problem>(
   shortlist: Count? = none,
 ) -> Playout<P> fails ScoreIsNan {
   claim if succeeds { earns(problem, result.sequence.moves, result.sequence.score) }
+  claim if succeeds {
+    keeps_to_shortlist(problem, result.sequence.moves, shortlist)
+  }
+
   claim if fails { can_score_nan(problem) }
 
   var state = problem.start(), moves = List<P.Move>(), chooser = Chooser<P.Key>.new()
   loop {
     invariant identical(state, state_after(problem, moves)) and is_legal(problem, moves)
+    invariant keeps_to_shortlist(problem, moves, shortlist)
 
     legal = problem.legal_moves(state)
     if legal.is_empty() { break }
@@ -62,6 +67,7 @@ fn choose_move<P: Problem>(
 ) -> Size {
   require not legal.is_empty()
   claim result < legal.size
+  claim has_a_place(problem, state, legal, legal[result], shortlist)
 
   if shortlist is some(places) and places < legal.size {
     hints = legal.map(move => problem.move_hint(state, move))
@@ -93,6 +99,38 @@ pub fn move_is_not_itself() -> never {
 }
 
 pub fn too_many_to_count() -> never { panic("a search has made 2^63 playouts") }
+
+// Whether each move has a place on the shortlist of the state that it was played in.
+pub spec fn keeps_to_shortlist<P: Problem>(problem: P, moves: [P.Move], shortlist: Count?) -> Bool {
+  last = moves.last() else return true
+  earlier = moves[..moves.size - 1]
+  state = state_after(problem, earlier)
+  keeps_to_shortlist(problem, earlier, shortlist)
+    and has_a_place(problem, state, problem.legal_moves(state), last, shortlist)
+}
+
+// Whether the move is legal, and fewer legal moves are ahead of it than there are places.
+spec fn has_a_place<P: Problem>(
+  problem: P,
+  state: P.State,
+  legal: [P.Move],
+  move: P.Move,
+  shortlist: Count?,
+) -> Bool {
+  if shortlist is some(places) and places < legal.size {
+    hints = hints_of(problem, state, legal)
+    any index in 0..legal.size {
+      identical(legal[index], move) and count_ahead(hints, index) < places
+    }
+  } else {
+    any other in legal { identical(other, move) }
+  }
+}
+
+// A user's hint may panic, which a closure in a claim mustn't. So the claims call this.
+fn hints_of<P: Problem>(problem: P, state: P.State, legal: [P.Move]) -> List<Hint> {
+  legal.map(move => problem.move_hint(state, move))
+}
 
 pub spec fn can_score_nan<P: Problem>(problem: P) -> Bool {
   any moves: List<P.Move> { scores_nan(problem, moves) }

@@ -56,8 +56,8 @@ pub type Chooser<K: Key + Copy + Owned> { trail: Trail<K> = Trail {}, odds: List
 
 pub fn Chooser.new() -> Chooser<K> { Chooser {} }
 
-// Returns the index of one of the options.
-pub fn Chooser.choose<K: Key + Copy + Owned, T>(
+// Returns the index of one of the options. It's inline so that the closures' indexes can be proved.
+pub inline fn Chooser.choose<K: Key + Copy + Owned, T>(
   edit self,
   options: [T],
   key_of: fn(T) -> K,

@@ -1,7 +1,7 @@
 // This file is only here for its proofs. It has no `pub module` line, so users can't import it.
 import ./playout
 import ./policy { Chooser }
-import ./rollout { Fraction, Problem, Search, Sequence, Settings }
+import ./rollout { Fraction, Hint, Problem, Search, Sequence, Settings }
 
 // The prover's own sample problem has tame moves and scores. This one has floats for both, so a
 // move or either part of a score can be NaN, and equal moves can play differently. Its rules are
@@ -10,6 +10,7 @@ pub data Unruly {
   most_moves: Size,
   moves: Map<Played, List<F64>>,
   keys: Map<(Played, u64), Int>,
+  hints: Map<(Played, u64), Hint>,
   scores: Map<Played, (F64, F64)>,
 }
 
@@ -25,6 +26,11 @@ pub Unruly is Problem {
 
   fn play(self, edit played: Played, move: F64) { played.push(move.bits()) }
   fn key(self, played: Played, move: F64) -> Int { @keys.get((played, move.bits())) else 0 }
+
+  fn move_hint(self, played: Played, move: F64) -> Hint {
+    @hints.get((played, move.bits())) else 0.0
+  }
+
   fn score(self, played: Played) -> (F64, F64) { @scores.get(played) else (0.0, 0.0) }
 }
 
@@ -87,11 +93,15 @@ pub fn run_on_one_number(edit search: Search<Unruly>, number: Fraction) {
 }
 
 // A step makes one playout, and each of its choices is steered by the weights that the search
-// reported. Claims about calls have to stay here, since `stet add` can't check one on `step`
-// itself.
+// reported, with or without a shortlist. Claims about calls have to stay here, since `stet add`
+// can't check one on `step` itself.
 pub fn step_once(edit search: Search<Unruly>, edit numbers: List<Fraction>) {
   claim playout.play_out.calls.size == if (old search).is_finished() { 0 } else { 1 }
   claim before Chooser<Int>.choose<F64>(_, _, _, _, weights, _, _) {
+    identical(weights, (old search).weights())
+  }
+
+  claim before Chooser<Int>.choose<Int>(_, _, _, _, weights, _, _) {
     identical(weights, (old search).weights())
   }
 

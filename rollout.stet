@@ -73,6 +73,11 @@ pub type Search<P: Problem> {
   // The rounds that the levels have ended account for every playout.
   claim @levels.size <= @settings.levels
   claim @playouts == playouts_behind(@levels, @settings) and @played.size == @playouts
+  // With a shortlist of N, each move that was played had fewer than N legal moves ahead of it.
+  claim every sequence in @played {
+    playouts.keeps_to_shortlist(@problem, sequence.moves, @settings.shortlist)
+  }
+
   // Nothing that was played is dropped, unless some level has leaders that make it unnecessary.
   claim every level in @levels { level.leaders.capacity == @settings.leaders }
   claim every sequence in @played {
@@ -159,6 +164,7 @@ pub fn Search.step(edit self, random: fn() -> Fraction) fails ScoreIsNan {
 fn Search.record(edit self, take playout: playouts.Playout<P>) {
   require not @is_finished()
   proved require problems.earns(@problem, playout.sequence.moves, playout.sequence.score)
+  proved require playouts.keeps_to_shortlist(@problem, playout.sequence.moves, @settings.shortlist)
   claim identical(@problem, old @problem) and @playouts == old @playouts + 1
   claim @keeps_the_best_of(old self) and @only_learned_at_the_bottom(old self)
   claim @levels[@levels.size - 1].leaders.reaches(old playout.sequence.score)

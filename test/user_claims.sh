@@ -11,7 +11,7 @@ cd "$program"
 stet new . tool empty > /dev/null
 rm -f src/*.tests
 cat > src/main.stet <<'END'
-import local/rollout { Problem, Search }
+import local/rollout { Hint, Problem, Search, Settings }
 
 // One move, which picks a team.
 data Draft { teams: List<Set<Int>> }
@@ -28,6 +28,22 @@ Draft is Problem {
   fn score(self, team_size: Size?) -> List<Int> { [team_size else 0] }
 }
 
+// The same, with a hint that depends on the state and may be out of range.
+data Scouted { draft: Draft, per_player: F64 }
+
+Scouted is Problem {
+  fn start(self) -> Size? { none }
+  fn legal_moves(self, team_size: Size?) -> List<Set<Int>> { @draft.legal_moves(team_size) }
+  fn play(self, edit team_size: Size?, team: Set<Int>) { team_size = team.size }
+  fn key(self, _team_size: Size?, team: Set<Int>) -> Int { team.size }
+
+  fn move_hint(self, team_size: Size?, team: Set<Int>) -> Hint {
+    @per_player * F64(team.size - (team_size else 0))
+  }
+
+  fn score(self, team_size: Size?) -> List<Int> { [team_size else 0] }
+}
+
 // This has nothing to do with the search.
 fn doubled(number: u8) -> Int {
   claim result >= number
@@ -36,8 +52,12 @@ fn doubled(number: u8) -> Int {
 }
 
 fn main() {
-  var search = Search(Draft { teams: [Set.of([1]), Set.of([2, 3])] })
+  draft = Draft { teams: [Set.of([1]), Set.of([2, 3])] }
+  var search = Search(draft)
   Console.print("{search.run(() => 0.5).score} {search.leaders().size} {doubled(2)}")
+
+  var scouted = Search(Scouted { draft, per_player: 0.5 }, Settings { shortlist: 1 })
+  Console.print("{scouted.run(() => 0.5).score} {scouted.leaders().size}")
 }
 END
 
