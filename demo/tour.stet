@@ -1,5 +1,5 @@
 // A problem for the search: visit every stop once and come back, by the shortest way.
-import rollout { Problem }
+import rollout { Hint, Problem }
 
 pub data Stop { x: F64, y: F64 }
 
@@ -26,6 +26,9 @@ pub Tour is Problem {
   fn key(self, progress: Progress, next: Int) -> (Int, Int) {
     (min(progress.at, next), max(progress.at, next))
   }
+
+  // A near stop is a better next stop than a far one.
+  fn move_hint(self, progress: Progress, next: Int) -> Hint { -@distance(progress.at, next) }
 
   // The search looks for high scores, so a length counts against it.
   fn score(self, progress: Progress) -> F64 { -(progress.length + @distance(progress.at, 0)) }

@@ -51,6 +51,7 @@ fn main() {
   _ = solve("long, with two keys, from all leaders", repeating, from_all)
   _ = solve("many", Corridor { length: 4, width: 3 }, Settings { levels: 3 })
 
-  score = solve("tour", Tour.grid(6), Settings { levels: 3, rounds: 30, learn_from: :all_leaders })
+  unhinted = Settings { levels: 3, rounds: 30, learn_from: :all_leaders, hint_strength: 0.0 }
+  score = solve("tour", Tour.grid(6), unhinted)
   if score < -36.0 * 1.1 { panic("the tour is over 10% longer than the shortest") }
 }
