@@ -1,6 +1,6 @@
 // Runs searches that are too large for the other tests, in each direction that one can grow.
 import random
-import rollout { Problem, Search, Settings, replay }
+import rollout { Hint, Problem, Search, Settings, replay }
 import ../demo/tour { Tour }
 
 // Plays `length` moves, each of them one of `width` numbers, and scores their sum.
@@ -24,6 +24,22 @@ Corridor is Problem {
   }
 
   fn score(self, position: Position) -> Int { position.sum }
+}
+
+// The same, with hints that are in no order and often tie.
+data Signposted { corridor: Corridor }
+
+Signposted is Problem {
+  fn start(self) -> Position { @corridor.start() }
+  fn legal_moves(self, position: Position) -> List<Int> { @corridor.legal_moves(position) }
+  fn play(self, edit position: Position, n: Int) { @corridor.play(edit position, n) }
+  fn key(self, position: Position, n: Int) -> (Int, Int) { @corridor.key(position, n) }
+
+  fn move_hint(self, position: Position, n: Int) -> Hint {
+    F64((position.depth + n) * 7919 % 1009) / 100.0
+  }
+
+  fn score(self, position: Position) -> Int { @corridor.score(position) }
 }
 
 fn solve<P: Problem + Copy>(name: Str, problem: P, settings: Settings) -> P.Score {
@@ -50,6 +66,14 @@ fn main() {
   _ = solve("long, with two keys", repeating, Settings { rounds: 3 })
   _ = solve("long, with two keys, from all leaders", repeating, from_all)
   _ = solve("many", Corridor { length: 4, width: 3 }, Settings { levels: 3 })
+
+  long = Signposted { corridor: Corridor { length: 100_000, width: 3 } }
+  _ = solve("long, with hints, from all leaders", long, from_all)
+  _ = solve("long, with a shortlist", long, Settings { rounds: 3, shortlist: 2 })
+  wide = Signposted { corridor: Corridor { length: 2, width: 100_000 } }
+  _ = solve("wide, with hints", wide, Settings { rounds: 3 })
+  _ = solve("wide, with a short shortlist", wide, Settings { rounds: 3, shortlist: 5 })
+  _ = solve("wide, with a long shortlist", wide, Settings { rounds: 3, shortlist: 50_000 })
 
   unhinted = Settings { levels: 3, rounds: 30, learn_from: :all_leaders, hint_strength: 0.0 }
   score = solve("tour", Tour.grid(6), unhinted)
