@@ -47,6 +47,7 @@ with `stet build demo/main.stet -o tmp/demo && tmp/demo`.
 | `legal_moves(state)` | Returns the moves, or none of them when play has ended. **Play has to end whichever moves are chosen,** so if a state can come round again, count the moves in it. |
 | `play(edit state, move)` | Makes a legal move. |
 | `key(state, move)` | Says which moves are similar. Those with the same key share one weight, so what's learned about one applies to the others. |
+| `move_hint(state, move)` | Is optional, and says how promising a move looks. See [Hints](#hints). |
 | `score(state)` | Scores a final state, where higher is better. It can be an Int, a float or a tuple whose later parts break ties. Negate a cost. |
 
 The types of states, moves, keys and scores are yours, and are taken from those signatures. A move
@@ -67,7 +68,7 @@ each other, so it can't mean "close enough".
 | `step(random)` | Makes one playout. To pause, stop calling it. |
 | `is_finished()`, `playouts` | Say how far it has got. |
 | `best()`, `leaders()` | Return the best sequence so far, and the best few different ones. |
-| `weights()` | Returns the weights that the next playout would use, which at the end are the top level's. A move's chance is in proportion to e^weight. |
+| `weights()` | Returns the weights that the next playout would use, which at the end are the top level's. A move's chance is in proportion to e^(weight + strength × hint). |
 | `rollout.replay(problem, moves)` | Returns the score of any moves, or fails if one is illegal or they stop early. |
 
 `random` returns a number that's at least 0 and less than 1, and anything else panics. If a playout
@@ -80,7 +81,9 @@ doesn't count.
 | `rounds` | 100 | How many times each level asks the one below, and learns from the answer. |
 | `leaders` | 4 | How many different sequences each level keeps. |
 | `learning_rate` | 1.0 | How far a round shifts the weights. Less explores more. |
-| `learn_from` | `:best` | With `:all_leaders`, the rate is shared among a level's leaders. A round takes longer, but on the demo's tour the same number of playouts finds shorter ones. |
+| `learn_from` | `:best` | With `:all_leaders`, the rate is shared among a level's leaders. A round takes longer, but on the demo's tour, at a strength of 1 or less, the same number of playouts finds shorter ones. |
+| `hint_strength` | 1.0 | What the hints are multiplied by, from 0 to 1e100. |
+| `shortlist` | `none` | How many of a state's legal moves are options. By default they all are. |
 
 **If the leader played a key more than once, the round's change to its weight is divided by that
 number,** at every level and rate. So a round never raises a weight by more than the learning rate,
@@ -90,9 +93,89 @@ once, or only passed over, changes in full, so its weight can fall by more than 
 
 The search can only learn what its keys tell apart, so with a poor key it may not beat random play.
 
+## Hints
+If you know which moves tend to be good, give your problem a `move_hint`, where higher is more
+promising. It sees the state before the move, so moves that share a key can have different hints.
+Without one, every hint is 0.
+
+```stet
+import random
+import local/rollout { Hint, Problem, Search, Settings }
+
+// Walk from corner 0 to each of the other corners and back, in the fewest blocks.
+data Errands { corners: List<(Int, Int)> }
+data Walk { at: Int, left: List<Int>, blocks: Int }
+
+fn Errands.blocks(self, from: Int, to: Int) -> Int {
+  (@corners[to].0 - @corners[from].0).abs() + (@corners[to].1 - @corners[from].1).abs()
+}
+
+Errands is Problem {
+  fn start(self) -> Walk {
+    Walk { at: 0, left: List.filled_by(@corners.size - 1, n => n + 1), blocks: 0 }
+  }
+
+  fn legal_moves(self, walk: Walk) -> List<Int> { walk.left }
+
+  fn play(self, edit walk: Walk, next: Int) {
+    walk.blocks += @blocks(walk.at, next)
+    walk.left.retain(corner => corner != next)
+    walk.at = next
+  }
+
+  fn key(self, walk: Walk, next: Int) -> (Int, Int) { (walk.at, next) }
+
+  // A near corner is a better next stop than a far one.
+  fn move_hint(self, walk: Walk, next: Int) -> Hint { -F64(@blocks(walk.at, next)) }
+
+  fn score(self, walk: Walk) -> Int { -(walk.blocks + @blocks(walk.at, 0)) }
+}
+
+fn main() {
+  errands = Errands { corners: [(0, 0), (10, 0), (0, 15), (30, 0), (30, 20), (15, 20), (20, 5)] }
+
+  // A corner that's 10 blocks farther away starts out about a twentieth as likely.
+  var search = Search(errands, Settings { hint_strength: 0.3 }), rng = random.new(1)
+  Console.print("{-search.run(() => rng.float()).score} blocks")  // 110 blocks
+}
+```
+
+A move's chance is in proportion to e^(weight + strength × hint), both in play and in learning, so
+only the differences between a state's hints matter. Hints are never added into the weights, so you
+can start another search from those without counting the hints twice. A `Hint` is a float from
+-1e100 to 1e100, and anything else panics, NaN included. None is asked for where there's only one
+legal move.
+
+**Choose the strength to suit your hints' units.** Think of a gap between two hints that should make
+one move about twenty times as likely as the other, and divide 3 by it. For a route, try the usual
+distance from a stop to its nearest neighbor. So hints in meters need a thousandth of the strength
+that hints in kilometers do. Then try half and double that. Too weak a strength does little, and too
+strong a one leaves nothing to explore. On one set of 100 random stops in a unit square, where that
+distance is about 0.05, the mean length over ten seeds was:
+
+| Strength | 0 | 1 | 10 | 40 | 80 | 200 | 1000 | Always the nearest stop |
+|-|-|-|-|-|-|-|-|-|
+| Length | 22.2 | 20.4 | 12.0 | 8.3 | 7.9 | 8.0 | 8.9 | 10.1 |
+
+### The shortlist
+With `Settings { shortlist: 5 }`, a state's options are only the five legal moves with the highest
+hints, in the order that you listed them. Of moves whose hints tie, the earlier one gets the place,
+so with no hints it's the first five. Weights and the strength have no say in it.
+
+A move that's left off has no chance, and its key learns nothing from that. A move that's the only
+option is forced, so a shortlist of 1 gives plain greedy play. `replay` ignores hints and the
+shortlist, and accepts any legal moves.
+
+**A shortlist can rule out the best sequence.** If that needs even one move that's left off, no
+amount of searching will find it. A low hint alone only makes a move less likely, which learning can
+make up for.
+
 ## What's proved
 - Every sequence from `run`, `best` and `leaders` is legal, plays to the end, and has exactly the
   score that `replay` gives it. `replay` accepts all such moves and no others.
+- With a shortlist of N, each move of every playout that has counted is legal, and has fewer than N
+  legal moves ahead of it, by a higher hint or by an equal one that's listed earlier. That every such
+  move gets its chance is only tested.
 - No step makes a level's leader worse. No playout that has counted beats the sequence from `run` or
   `best`.
 - `leaders` returns sequences with different moves, best first, and no more than were asked for. It
@@ -121,8 +204,9 @@ They aren't checked for your own types unless your program has claims of its own
 proves some of them again, and fails if it can't.
 
 ## What's checked as it runs
-A search panics if `random` returns a number that's out of range, if it picks a move that doesn't
-equal itself, or at its 2^63rd playout. A setting's range is checked where you build the Settings.
+A search panics if `random` or `move_hint` returns a number that's out of range, if it picks a move
+that doesn't equal itself, or at its 2^63rd playout. A setting's range is checked where you build
+the Settings, and a hint's where you return it.
 That a move equals itself and that a score isn't NaN are checked on every playout, and the proofs
 rely on those checks.
 
@@ -135,12 +219,15 @@ not end. That's a playout's, which ends only if your problem's play does.
   passed over.
 - That a key's change is divided by its number of plays, that a round raises no weight by more than
   the rate, and that nothing is divided if no sequence plays a key twice.
+- That play and learning use each state's hints at the strength that you set, and that hints change
+  nothing at a strength of 0 or where a state's are all the same, unless there's a shortlist.
+- That a move that's left off the shortlist, or is alone on it, teaches nothing.
 - That with `:all_leaders`, a leader's rank doesn't change what's learned from it.
-- How ties are broken.
+- How ties between scores are broken.
 - That pausing changes nothing when the random numbers vary.
-- The default settings, and the limits on them and on a random number.
+- The default settings, and the limits on them, on a hint and on a random number.
 
 tests/model.tests compares the search, playout by playout, with a plain recursive version.
 test/large.stet runs searches of 100,000 moves, options or levels, and one of a million playouts.
-test/user.sh adds the package to a new program, and runs the example above.
+test/user.sh adds the package to a new program, and runs both examples above.
 test/user_claims.sh adds it to one that has a claim of its own, and proves that.

@@ -1,5 +1,5 @@
 #!/bin/sh
-# Adds the package to a new program, as a user would, and runs README.md's example there. The
+# Adds the package to a new program, as a user would, and runs README.md's examples there. The
 # package's own proofs can pass with a guard or a claim that a user's build would report or refuse.
 set -eu
 
@@ -8,9 +8,14 @@ program=$(mktemp -d)
 trap 'rm -rf "$program"' EXIT
 cd "$program"
 
+use_example() {
+  awk -v wanted="$1" '/^```$/ { inside = 0 } inside; /^```stet$/ { inside = ++seen == wanted }' \
+    "$package/README.md" > src/main.stet
+}
+
 stet new . tool empty > /dev/null
 rm -f src/*.tests
-sed -n '/^```stet$/,/^```$/p' "$package/README.md" | grep -v '^```' > src/main.stet
+use_example 1
 
 report=$(stet add "$package" local/rollout 2>&1) || { echo "$report"; exit 1; }
 echo "$report"
@@ -19,7 +24,14 @@ case $report in
   *) echo "that isn't what README.md says is reported"; exit 1 ;;
 esac
 
-stet prove
-printed=$(stet run src/main.stet)
-echo "$printed"
-[ "$printed" = '[0, 2] is worth 46' ]
+# Checks that the program is proved, and prints this.
+expect_printed() {
+  stet prove
+  printed=$(stet run src/main.stet)
+  echo "$printed"
+  [ "$printed" = "$1" ]
+}
+
+expect_printed '[0, 2] is worth 46'
+use_example 2
+expect_printed '110 blocks'
