@@ -174,8 +174,8 @@ make up for.
 - Every sequence from `run`, `best` and `leaders` is legal, plays to the end, and has exactly the
   score that `replay` gives it. `replay` accepts all such moves and no others.
 - With a shortlist of N, each move of every playout that has counted is legal, and has fewer than N
-  legal moves ahead of it, by a higher hint or by an equal one that's listed earlier. That every such
-  move gets its chance is only tested.
+  legal moves ahead of it, by a higher hint or by an equal one that's listed earlier. Gathering a
+  state's hints into a list, and that every such move gets its chance, are only tested.
 - No step makes a level's leader worse. No playout that has counted beats the sequence from `run` or
   `best`.
 - `leaders` returns sequences with different moves, best first, and no more than were asked for. It

@@ -70,7 +70,7 @@ fn choose_move<P: Problem>(
   claim has_a_place(problem, state, legal, legal[result], shortlist)
 
   if shortlist is some(places) and places < legal.size {
-    hints = legal.map(move => problem.move_hint(state, move))
+    hints = hints_of(problem, state, legal)
     options = shortlisted(hints, places)
     chosen = chooser.choose(
       options,
@@ -91,6 +91,14 @@ fn choose_move<P: Problem>(
     strength,
     random,
   )
+}
+
+// The claims call this too. They can't have a closure that may panic, as a user's hint may, and the
+// prover doesn't always see that two lists of hints agree.
+fn hints_of<P: Problem>(problem: P, state: P.State, legal: [P.Move]) -> List<Hint> {
+  claim result.size == legal.size
+
+  legal.map(move => problem.move_hint(state, move))
 }
 
 // The package's only two panics. They have names so that proved.stet can rule out all others.
@@ -125,11 +133,6 @@ spec fn has_a_place<P: Problem>(
   } else {
     any other in legal { identical(other, move) }
   }
-}
-
-// A user's hint may panic, which a closure in a claim mustn't. So the claims call this.
-fn hints_of<P: Problem>(problem: P, state: P.State, legal: [P.Move]) -> List<Hint> {
-  legal.map(move => problem.move_hint(state, move))
 }
 
 pub spec fn can_score_nan<P: Problem>(problem: P) -> Bool {
