@@ -1,4 +1,4 @@
-// Plays one random sequence from the start to the end.
+// Plays one sequence from the start to the end, at random or by moves that are given.
 
 import ./policy { Chooser, Count, Fraction, Hint, HintStrength, Trail }
 import ./problem { Problem, earns, is_complete, is_legal, state_after }
@@ -90,6 +90,53 @@ fn choose_move<P: Problem>(
     weights,
     strength,
     random,
+  )
+}
+
+// Follows a sequence that was found some other way, so that it can be ranked and learned from just
+// as if it had been played.
+pub fn retrace<P: Problem>(problem: P, sequence: Sequence<P>, shortlist: Count?) -> Playout<P> {
+  proved require earns(problem, sequence.moves, sequence.score)
+  claim identical(result.sequence.moves, sequence.moves) and result.sequence.score == sequence.score
+  claim earns(problem, result.sequence.moves, result.sequence.score)
+
+  moves = sequence.moves
+  if moves != moves { move_is_not_itself() }
+  var state = problem.start(), trail = Trail<P.Key>.new()
+  for at, move in moves {
+    invariant identical(state, state_after(problem, moves[..at]))
+
+    retrace_move(problem, state, move, edit trail, shortlist)
+    problem.play(edit state, move)
+  }
+
+  // The score that was given is equal to this one, but may be 0.0 where this is -0.0.
+  Playout { sequence: Sequence { score: problem.score(state), moves }, trail }
+}
+
+// Adds the choice of this move to the trail, unless it's forced or it's off the shortlist.
+fn retrace_move<P: Problem>(
+  problem: P,
+  state: P.State,
+  move: P.Move,
+  edit trail: Trail<P.Key>,
+  shortlist: Count?,
+) {
+  legal = problem.legal_moves(state)
+  if legal.size <= 1 { return }
+  hints = hints_of(problem, state, legal)
+  options = shortlisted(hints, shortlist else legal.size)
+  if options.size == 1 { return }
+  first = options.find_where(index => legal[index] == move) else return
+
+  // Equal moves can still have different keys, as 0.0 and -0.0 may.
+  key = problem.key(state, move)
+  exact =
+    options.find_where(index => legal[index] == move and problem.key(state, legal[index]) == key)
+  trail.add_choice(
+    options.map(index => problem.key(state, legal[index])),
+    options.map(index => hints[index]),
+    exact else first,
   )
 }
 

@@ -1,6 +1,7 @@
 import random
+import ./policy { Count, Trail }
 import ./problem { replay }
-import ./tests/puzzles { Knapsack, Lottery, picnic }
+import ./tests/puzzles { Knapsack, Lottery, Menu, picnic }
 
 test "a playout replays to its score" (knapsack: Knapsack, seed: u32) {
   var rng = random.new(seed)
@@ -23,4 +24,26 @@ test "a score may be infinite, but not NaN" {
   lottery = Lottery { prizes: [-F64.infinity(), 0.0 / 0.0] }
   expect play_out(lottery, Map(), () => 0.0).sequence.score == -F64.infinity()
   expect play_out(lottery, Map(), () => 0.5) fails ScoreIsNan {}
+}
+
+type Few = Int where 1 <= it <= 3
+
+test "retracing a playout's sequence gives the same playout" (
+  knapsack: Knapsack,
+  shortlist: Few?,
+  seed: u32,
+) {
+  var rng = random.new(seed)
+  played = play_out(knapsack, Map(), () => rng.float(), shortlist: shortlist)
+  retraced = retrace(knapsack, played.sequence, shortlist)
+  expect retraced.sequence == played.sequence and retraced.trail == played.trail
+}
+
+test "a retraced move leaves no trail if it's forced or off the shortlist" {
+  menu = Menu { courses: [[5.0], [2.0, 1.0, 0.0], [3.0, 0.0, 4.0]] }
+  sequence = Sequence<Menu> { score: 4, moves: [0, 2, 2] }
+  var last_only = Trail<Int>.new()
+  last_only.add_choice([0, 2], [3.0, 4.0], 1)
+  expect retrace(menu, sequence, 2).trail == last_only
+  expect retrace(menu, sequence, 1).trail == Trail<Int>.new()
 }

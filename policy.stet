@@ -38,6 +38,20 @@ type Choice { from: Size, to: Size, chosen: Size } where from <= chosen < to
 
 pub fn Trail.new() -> Trail<K> { Trail {} }
 
+// Adds a choice that was made without a Chooser. Each of its options has a key and a hint.
+pub fn Trail.add_choice(edit self, keys: [K], hints: [Hint], chosen: Size) {
+  require chosen < keys.size
+
+  from = @keys.size
+  @keys.extend(keys)
+  if hints.any(hint => hint != 0.0) {
+    @hints.grow_to(from, 0.0)
+    @hints.extend(hints)
+  }
+
+  @choices.push(Choice { from, to: @keys.size, chosen: from + chosen })
+}
+
 pub fn Trail.extend(edit self, other: Trail<K>) {
   offset = @keys.size
   @keys.extend(other.keys)
