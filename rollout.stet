@@ -53,6 +53,19 @@ WeightIsNotFinite is Shown {
   fn text(self) -> Text { "a starting weight is infinite or isn't a number" }
 }
 
+// Why a starting sequence was refused, with its index in the list. If it were kept, the search
+// could return moves that don't earn their score.
+pub type SequenceError = does_not_replay(Int, ReplayError) | wrong_score(Int)
+
+SequenceError is Shown {
+  fn text(self) -> Text {
+    match self {
+      :does_not_replay(index, why) => "in the starting sequence at index {index}, {why}"
+      :wrong_score(index) => "the starting sequence at index {index} doesn't replay to its score"
+    }
+  }
+}
+
 // A search that can be paused between any two playouts. A copy carries on by itself.
 pub type Search<P: Problem> {
   problem: P,
@@ -109,6 +122,34 @@ pub fn Search.from_weights(
 
   if weights.any((_, weight) => not weight.is_finite()) { fail WeightIsNotFinite {} }
   Search { problem, settings, levels: [Level<P>.new(weights, settings)] }
+}
+
+// Starts with these sequences as the top level's leaders, such as an earlier search's. Each has to
+// replay to exactly its score. They aren't playouts, and change no weight until that level ends a
+// round.
+pub fn Search.from_sequences(
+  take problem: P,
+  sequences: [Sequence<P>],
+  settings: Settings = Settings {},
+  take weights: Map<P.Key, F64> = Map(),
+) -> Search<P> fails SequenceError | WeightIsNotFinite {
+  for index, sequence in sequences {
+    score = problems.replay(problem, sequence.moves) catch why {
+      fail SequenceError.does_not_replay(index, why)
+    }
+
+    if score != sequence.score { fail SequenceError.wrong_score(index) }
+  }
+
+  // A tie goes to the one that's offered later.
+  var given = Leaders<P>.new(settings.leaders)
+  for sequence in reverse sequences {
+    given.offer(playouts.retrace(problem, sequence, settings.shortlist))
+  }
+
+  var search = Search.from_weights(problem, weights, settings)
+  search.levels[0].leaders = given
+  search
 }
 
 // Makes all of the remaining playouts, and returns the best sequence.
@@ -229,7 +270,8 @@ pub fn Search.is_finished(self) -> Bool {
   @levels[0].rounds_left == 0
 }
 
-// Returns the best sequence that any level has found so far, or none before the first playout.
+// Returns the best sequence that was given or has been found so far, or none if there isn't one
+// yet.
 pub fn Search.best(self) -> read Sequence<P>? {
   claim if result is some(best) { problems.earns(@problem, best.moves, best.score) }
   claim if result is some(best) { @has_nothing_above(best.score) }
@@ -251,7 +293,7 @@ pub fn Search.best(self) -> read Sequence<P>? {
   best
 }
 
-// Returns the best few different sequences that the levels have found so far, best first.
+// Returns the best few different sequences that were given or have been found so far, best first.
 pub fn Search.leaders(self) -> List<Sequence<P>> {
   claim every leader in result { problems.earns(@problem, leader.moves, leader.score) }
   claim result.size <= @settings.leaders

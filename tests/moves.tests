@@ -1,5 +1,5 @@
 // Moves whose == doesn't tell the whole story.
-import rollout { Problem, Search, Settings, replay }
+import rollout { Problem, Search, Sequence, SequenceError, Settings, replay }
 import sim
 import tasks
 
@@ -30,6 +30,22 @@ test "of two sequences with equal moves, only the one that scores more is a lead
   expect search.leaders().all(leader => replay(problem, leader.moves) == leader.score)
 }
 
+test "a starting move teaches its own key, though an equal move is listed before it" {
+  problem = Reciprocal { divisors: each([0.0, -0.0, -1.0], [-0.0, 0.0, -1.0]) }
+  start = Sequence<Reciprocal> { score: F64.infinity(), moves: [0.0] }
+  var search = Search.from_sequences(problem, [start], Settings { levels: 1, rounds: 1 })
+  expect search.run(() => 0.9) == start
+  expect search.weights()[(0.0).bits()] > 0.0 and search.weights()[(-0.0).bits()] < 0.0
+}
+
+test "a starting move that only equals a legal one keeps its own score, and teaches that one's key" {
+  start = Sequence<Reciprocal> { score: F64.infinity(), moves: [0.0] }
+  problem = Reciprocal { divisors: [1.0, -0.0] }
+  var search = Search.from_sequences(problem, [start], Settings { levels: 1, rounds: 1 })
+  expect search.run(() => 0.9) == start and search.leaders().size == 1
+  expect search.weights() == Map.of_pairs([((1.0).bits(), -0.5), ((-0.0).bits(), 0.5)])
+}
+
 // One forced move, which has no effect on the score.
 data Constant { move: F64 }
 
@@ -58,4 +74,13 @@ test "a search panics at a NaN move, and doesn't return a sequence that replay r
   expect replay(Constant { move: nan }, [nan]) fails :illegal_move(0)
   expect best_alone(1.0) == 7.0
   expect best_alone(nan) fails tasks.StopReport { .. }
+}
+
+test "a starting sequence with a NaN move is refused" {
+  nan = 0.0 / 0.0
+  start = Sequence<Constant> { score: 7.0, moves: [nan] }
+  expect Search.from_sequences(Constant { move: nan }, [start]) fails SequenceError.does_not_replay(
+    0,
+    :illegal_move(0),
+  )
 }

@@ -94,6 +94,33 @@ pub Menu is Problem {
   fn score(self, meal: List<Int>) -> Int { meal.sum() }
 }
 
+// A round trip from stop 0, whose hint is minus the distance to the next stop.
+pub data Trip { stops: Size }
+pub data Route { at: Int, unvisited: List<Int>, length: F64 }
+
+fn distance(from: Int, to: Int) -> F64 {
+  (dx, dy) = (37 * to % 101 - 37 * from % 101, to * to % 103 - from * from % 103)
+  F64(dx * dx + dy * dy).sqrt()
+}
+
+pub Trip is Problem {
+  fn start(self) -> Route {
+    Route { at: 0, unvisited: List.filled_by(@stops - 1, n => n + 1), length: 0.0 }
+  }
+
+  fn legal_moves(self, route: Route) -> List<Int> { route.unvisited }
+
+  fn play(self, edit route: Route, next: Int) {
+    route.length += distance(route.at, next)
+    route.unvisited.retain(stop => stop != next)
+    route.at = next
+  }
+
+  fn key(self, route: Route, next: Int) -> (Int, Int) { (route.at, next) }
+  fn move_hint(self, route: Route, next: Int) -> Hint { -distance(route.at, next) }
+  fn score(self, route: Route) -> F64 { -(route.length + distance(route.at, 0)) }
+}
+
 pub data Outcome { moves: List<Int>, weights: Map<Int, F64> }
 
 // Runs a search, which has to draw exactly these random numbers.

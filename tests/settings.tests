@@ -1,8 +1,8 @@
 // The defaults, limits and messages that README.md and NOTES.md promise.
 import random
 import rollout {
-  Count, Fraction, Hint, HintStrength, LearningRate, ReplayError, ScoreIsNan, Search, Settings,
-  WeightIsNotFinite,
+  Count, Fraction, Hint, HintStrength, LearningRate, ReplayError, ScoreIsNan, Search, SequenceError,
+  Settings, WeightIsNotFinite,
 }
 import sim
 import tasks
@@ -84,4 +84,8 @@ test "each failure says what went wrong" {
   expect "{ReplayError.unfinished}" == "there are still legal moves after the last one"
   expect "{ScoreIsNan {}}" == "a sequence's score isn't a number"
   expect "{WeightIsNotFinite {}}" == "a starting weight is infinite or isn't a number"
+  expect "{SequenceError.does_not_replay(1, :illegal_move(2))}"
+    == "in the starting sequence at index 1, the move at index 2 isn't legal"
+  expect "{SequenceError.wrong_score(3)}"
+    == "the starting sequence at index 3 doesn't replay to its score"
 }

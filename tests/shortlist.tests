@@ -1,7 +1,7 @@
 // Which moves a shortlist leaves as options.
 import random
-import rollout { Hint, Problem, Search, Settings, replay }
-import ./puzzles { Menu }
+import rollout { Search, Settings, replay }
+import ./puzzles { Menu, Trip }
 
 const once = Settings { levels: 1, rounds: 1 }
 
@@ -35,33 +35,6 @@ test "a shortlist with room for every move changes nothing" {
   menu = Menu { courses: [[0.5, -1.0, 2.0], [1.0, 0.0]] }
   settings = Settings { ..once, shortlist: each(3, 4, Int.max_value()) }
   expect menu.searched([0.2, 0.9], settings) == menu.searched([0.2, 0.9])
-}
-
-// A round trip from stop 0, whose hint is minus the distance to the next stop.
-data Trip { stops: Size }
-data Route { at: Int, unvisited: List<Int>, length: F64 }
-
-fn distance(from: Int, to: Int) -> F64 {
-  (dx, dy) = (37 * to % 101 - 37 * from % 101, to * to % 103 - from * from % 103)
-  F64(dx * dx + dy * dy).sqrt()
-}
-
-Trip is Problem {
-  fn start(self) -> Route {
-    Route { at: 0, unvisited: List.filled_by(@stops - 1, n => n + 1), length: 0.0 }
-  }
-
-  fn legal_moves(self, route: Route) -> List<Int> { route.unvisited }
-
-  fn play(self, edit route: Route, next: Int) {
-    route.length += distance(route.at, next)
-    route.unvisited.retain(stop => stop != next)
-    route.at = next
-  }
-
-  fn key(self, route: Route, next: Int) -> (Int, Int) { (route.at, next) }
-  fn move_hint(self, route: Route, next: Int) -> Hint { -distance(route.at, next) }
-  fn score(self, route: Route) -> F64 { -(route.length + distance(route.at, 0)) }
 }
 
 test "a shortlist of 1 gives greedy play, which draws no number and learns nothing" {
