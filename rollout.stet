@@ -270,8 +270,7 @@ pub fn Search.is_finished(self) -> Bool {
   @levels[0].rounds_left == 0
 }
 
-// Returns the best sequence that was given or has been found so far, or none if there isn't one
-// yet.
+// Returns the best sequence that was given or has been found so far, if there is one.
 pub fn Search.best(self) -> read Sequence<P>? {
   claim if result is some(best) { problems.earns(@problem, best.moves, best.score) }
   claim if result is some(best) { @has_nothing_above(best.score) }

@@ -1,7 +1,7 @@
 // Compares the package with a plain version: a recursion that passes weights down by value, and
 // plays a sequence again to learn from it.
 import random { Rng }
-import rollout { LearnFrom, Problem, Search, Settings }
+import rollout { LearnFrom, Problem, Search, Sequence, Settings }
 import ./puzzles { Knapsack, picnic }
 
 type Few = Int where 1 <= it <= 3
@@ -60,6 +60,7 @@ fn adapted(knapsack: Knapsack, settings: Settings, weights: Weights, examples: [
     for at, chosen in example.moves {
       packed = copy example.moves[..at]
       options = options_of(knapsack, settings, packed)
+      if not options.has(chosen) { continue }
       total = options.sum(move => odds_of(knapsack, settings, weights, packed, move))
       if options.size > 1 { plays.increment(knapsack.key(packed, chosen)) }
       changes.get_or_insert(knapsack.key(packed, chosen), 0.0) += rate
@@ -85,6 +86,7 @@ fn plain_search(
   settings: Settings,
   level: Int,
   start: Weights,
+  given: [Found],
   edit rng: Rng,
   edit history: List<Found>,
 ) -> (Found, Weights) {
@@ -94,14 +96,15 @@ fn plain_search(
     return (found, start)
   }
 
-  var weights = copy start, best = Found { score: Int.min_value(), moves: [] }
+  var weights = copy start
+  var best = best_few([], given, 1).first() else Found { score: Int.min_value(), moves: [] }
   first = history.size
   for _ in 0..settings.rounds {
-    (found, _) = plain_search(knapsack, settings, level - 1, weights, edit rng, edit history)
+    (found, _) = plain_search(knapsack, settings, level - 1, weights, [], edit rng, edit history)
     if found.score >= best.score { best = found }
     examples: List<Found> = match settings.learn_from {
       :best => [best]
-      :all_leaders => best_few(history[first..], settings.leaders)
+      :all_leaders => best_few(history[first..], given, settings.leaders)
     }
 
     weights = adapted(knapsack, settings, weights, examples)
@@ -110,10 +113,11 @@ fn plain_search(
   (best, weights)
 }
 
-// The best different sequences of all that were played, with the latest first among ties.
-fn best_few(history: [Found], count: Int) -> List<Found> {
+// The best different sequences of all that were played or given. Among ties, the latest that was
+// played comes first, and those that were given follow in their order.
+fn best_few(history: [Found], given: [Found], count: Int) -> List<Found> {
   var different = List<Found>()
-  for found in reverse history {
+  for found in history.reversed() + given {
     if not different.has(found) { different.push(found) }
   }
 
@@ -122,17 +126,37 @@ fn best_few(history: [Found], count: Int) -> List<Found> {
   different
 }
 
-fn check_against_model(knapsack: Knapsack, settings: Settings, seed: u32) {
+// A sequence for each seed, played with no regard for hints or the shortlist.
+fn blind_sequences(knapsack: Knapsack, seeds: [u32]) -> List<Found> {
+  seeds.map(seed => {
+    var rng = random.new(seed)
+    plain_playout(knapsack, Settings { hint_strength: 0.0 }, Weights(), edit rng)
+  })
+}
+
+fn found_by(search: Search<Knapsack>) -> List<Found> {
+  search.leaders().map(leader => Found { score: leader.score, moves: leader.moves })
+}
+
+fn check_against_model(knapsack: Knapsack, settings: Settings, seed: u32, given: [Found] = []) {
   start = Map.of_pairs([(1, 0.5), (2, -0.25)])
   var model_rng = random.new(seed), history = List<Found>()
   (best, weights) =
-    plain_search(knapsack, settings, settings.levels, start, edit model_rng, edit history)
+    plain_search(knapsack, settings, settings.levels, start, given, edit model_rng, edit history)
 
-  var search = Search.from_weights(knapsack, start, settings), rng = random.new(seed)
+  sequences = given.map(found => Sequence<Knapsack> { score: found.score, moves: found.moves })
+  var search = if given.is_empty() {
+    Search.from_weights(knapsack, start, settings)
+  } else {
+    Search.from_sequences(knapsack, sequences, settings, start)
+  }
+
+  expect found_by(search) == best_few([], given, settings.leaders) and search.weights() == start
+  var rng = random.new(seed)
   for made in 1..=history.size {
     search.step(() => rng.float())
-    leaders = search.leaders().map(leader => Found { score: leader.score, moves: leader.moves })
-    expect leaders == best_few(history[..made], settings.leaders)
+    leaders = found_by(search)
+    expect leaders == best_few(history[..made], given, settings.leaders)
     expect search.best()?.moves == leaders[0].moves
   }
 
@@ -154,6 +178,7 @@ test "it matches the plain version on any knapsack" (
   strength: u8,
   shortlist: Few?,
   seed: u32,
+  starting_seeds: List<u32>,
 ) {
   hint_strength = F64(strength) / 64.0
   settings = Settings {
@@ -167,6 +192,7 @@ test "it matches the plain version on any knapsack" (
   }
 
   check_against_model(knapsack, settings, seed)
+  check_against_model(knapsack, settings, seed, blind_sequences(knapsack, starting_seeds))
 }
 
 test "it matches the plain version on longer searches" {
@@ -194,4 +220,19 @@ test "it matches the plain version on longer searches with hints" {
 
   // With the second, some states have only hints of 0.
   check_against_model(picnic(each([1, -2, 0, 3, 1], [0, 0, 0, 0, 0, 0, 2])), settings, each(1, 2))
+}
+
+test "it matches the plain version on longer searches that start from sequences" {
+  (levels, rounds) = each((1, 60), (2, 12), (3, 5))
+  settings = Settings {
+    levels,
+    rounds,
+    learn_from: each(LearnFrom.all),
+    hint_strength: 0.7,
+    shortlist: each(none, some(1), some(3)),
+  }
+
+  knapsack = picnic([1, -2, 0, 3, 1])
+  given = blind_sequences(knapsack, List.filled_by(each(2, 12), seed => u32(seed)))
+  check_against_model(knapsack, settings, each(1, 2), given)
 }

@@ -1,6 +1,8 @@
 // Searches that start from sequences.
 import random
-import rollout { Hint, Problem, Search, Sequence, SequenceError, Settings, WeightIsNotFinite }
+import rollout {
+  Hint, LearnFrom, Problem, Search, Sequence, SequenceError, Settings, WeightIsNotFinite, replay,
+}
 import ./puzzles { Knapsack, Lottery, Trip, picnic }
 
 // Spell a word, with a letter from each rack. A letter is its own key, and a hint or a score that
@@ -183,4 +185,56 @@ test "a starting score can be infinite but not NaN, and takes the sign of 0 that
 test "a starting weight that isn't finite is refused" {
   weight = each(0.0 / 0.0, F64.infinity())
   expect abc.starting_from(["c"], weights: [('a', weight)]) fails WeightIsNotFinite {}
+}
+
+type Few = Int where 1 <= it <= 3
+
+data Small { levels: Few, rounds: Few, leaders: Few, learn_from: LearnFrom, shortlist: Few? }
+
+fn Small.settings(self) -> Settings {
+  Small { levels, rounds, leaders, learn_from, shortlist } = self
+  Settings { levels, rounds, leaders, learn_from, shortlist }
+}
+
+test "at every pause, a second search is no worse than the first, whatever their settings" (
+  knapsack: Knapsack,
+  earlier: Small,
+  later: Small,
+  seed: u32,
+) {
+  var first = Search(knapsack, earlier.settings()), rng = random.new(seed)
+  record = first.run(() => rng.float()).score
+  var second = Search.from_sequences(knapsack, first.leaders(), later.settings())
+  loop {
+    best = second.best() else panic("it started from a sequence")
+    expect best.score >= record and replay(knapsack, best.moves) == best.score
+    if second.is_finished() { break }
+    second.step(() => rng.float())
+  }
+
+  expect second.playouts == Int(later.rounds).pow(later.levels)
+}
+
+fn bits_of(search: Search<Knapsack>) -> List<(Int, u64)> {
+  search.weights().map((key, weight) => (key, weight.bits()))
+}
+
+test "an empty list changes nothing, to the last digit" (
+  knapsack: Knapsack,
+  small: Small,
+  start: List<i8>,
+  seed: u32,
+) {
+  weights = Map.of_pairs(List.filled_by(start.size, key => (key, F64(start[key]) / 10.0)))
+  var plain = Search.from_weights(knapsack, weights, small.settings()), plain_rng = random.new(seed)
+  var search = Search.from_sequences(knapsack, [], small.settings(), weights)
+  var rng = random.new(seed)
+  expect search.best() is none
+  while not plain.is_finished() {
+    plain.step(() => plain_rng.float())
+    search.step(() => rng.float())
+    expect search.leaders() == plain.leaders() and bits_of(search) == bits_of(plain)
+  }
+
+  expect search.is_finished() and rng.next() == plain_rng.next()
 }
