@@ -37,6 +37,7 @@ pub Unruly is Problem {
 // Calls every public function, so that each one's claims are proved for such a problem.
 pub fn use_everything(
   problem: Unruly,
+  sequences: List<Sequence<Unruly>>?,
   weights: Map<Int, F64>?,
   settings: Settings,
   edit numbers: List<Fraction>,
@@ -44,7 +45,9 @@ pub fn use_everything(
   claim terminates
   claim never panics except [playout.move_is_not_itself, playout.too_many_to_count]
 
-  var search = if weights is some(start) {
+  var search = if sequences is some(given) {
+    Search.from_sequences(problem, given, settings, weights else Map())
+  } else if weights is some(start) {
     Search.from_weights(problem, start, settings)
   } else {
     Search(problem, settings)
@@ -71,7 +74,57 @@ pub Bundles is Problem {
 pub fn use_collections(problem: Bundles, settings: Settings) -> List<Sequence<Bundles>> {
   var search = Search(problem, settings)
   _ = search.run(() => 0.5)
-  search.leaders()
+  Search.from_sequences(problem, search.leaders(), settings).leaders()
+}
+
+// However far a search has got, its best is never worse than a sequence that it started from.
+pub fn best_after_steps(
+  problem: Unruly,
+  sequences: [Sequence<Unruly>],
+  settings: Settings,
+  weights: Map<Int, F64>,
+  steps: Size,
+  edit numbers: List<Fraction>,
+) -> Sequence<Unruly>? {
+  claim if succeeds {
+    every start in sequences { result is some(best) and best.score >= start.score }
+  }
+
+  var search = Search.from_sequences(problem, sequences, settings, weights)
+  for _ in 0..steps {
+    search.step(() => numbers.pop() else 0.0) catch _ {}
+  }
+
+  search.best()
+}
+
+// With no sequences it's the very search that `from_weights` makes, so it goes on in the same way.
+pub fn start_from_no_sequences(
+  problem: Unruly,
+  weights: Map<Int, F64>,
+  settings: Settings,
+) -> (Search<Unruly>, Search<Unruly>) {
+  claim if succeeds { identical(result.0, result.1) }
+
+  (
+    Search.from_sequences(problem, [], settings, weights),
+    Search.from_weights(problem, weights, settings),
+  )
+}
+
+// A search's leaders are always accepted by another on the same problem, whatever its settings.
+pub fn accepts_leaders(
+  problem: Unruly,
+  earlier: Settings,
+  later: Settings,
+  edit numbers: List<Fraction>,
+) -> Bool {
+  claim result
+
+  var search = Search(problem, earlier)
+  _ = search.run(() => numbers.pop() else 0.0) catch _ {}
+  _ = Search.from_sequences(problem, search.leaders(), later) catch _ { return false }
+  true
 }
 
 // `run` does just what `step` would if it were called until the end, from any point in a search. So

@@ -76,13 +76,17 @@ pub type Search<P: Problem> {
   pub readonly playouts: Int = 0,
   // What each of them played. Only claims can read this, and it takes no memory.
   played: ProofOnly<List<Sequence<P>>> = proof_only([]),
+  // The same for the sequences that it started from.
+  given: ProofOnly<List<Sequence<P>>> = proof_only([]),
 }
   where not levels.is_empty(),
     // A level is dropped as soon as it ends, apart from the top one.
     levels.size == 1 or every at in 0..levels.size { levels[at].rounds_left > 0 }
   // Every leader of every level is legal, ends the play, and has the right score.
   claim every level in @levels { level.leaders.are_genuine(@problem) }
-  claim every method { identical(@settings, old @settings) }
+  claim every method {
+    identical(@settings, old @settings) and identical(@given, old @given)
+  }
   // The rounds that the levels have ended account for every playout.
   claim @levels.size <= @settings.levels
   claim @playouts == playouts_behind(@levels, @settings) and @played.size == @playouts
@@ -96,6 +100,9 @@ pub type Search<P: Problem> {
   claim every sequence in @played {
     any level in @levels { level.leaders.accounts_for(sequence) }
   }
+
+  // Nor is a starting sequence, unless the top level has such leaders.
+  claim every sequence in @given { @levels[0].leaders.accounts_for(sequence) }
 
 type Level<P: Problem> { weights: Map<P.Key, F64>, leaders: Leaders<P>, rounds_left: Int }
   where rounds_left >= 0, rounds_left > 0 or not leaders.ranked.is_empty()
@@ -133,6 +140,18 @@ pub fn Search.from_sequences(
   settings: Settings = Settings {},
   take weights: Map<P.Key, F64> = Map(),
 ) -> Search<P> fails SequenceError | WeightIsNotFinite {
+  spec are_genuine = every sequence in sequences {
+    problems.earns(old problem, sequence.moves, sequence.score)
+  }
+
+  claim succeeds == (are_genuine and every _, weight in old weights { weight.is_finite() })
+  claim if succeeds {
+    result.settings == settings
+      and result.playouts == 0
+      and identical(result.weights(), old weights)
+      and identical(result.given, sequences)
+  }
+
   for index, sequence in sequences {
     score = problems.replay(problem, sequence.moves) catch why {
       fail SequenceError.does_not_replay(index, why)
@@ -142,13 +161,17 @@ pub fn Search.from_sequences(
   }
 
   // A tie goes to the one that's offered later.
-  var given = Leaders<P>.new(settings.leaders)
-  for sequence in reverse sequences {
-    given.offer(playouts.retrace(problem, sequence, settings.shortlist))
+  var top = Leaders<P>.new(settings.leaders)
+  for at, sequence in reverse sequences {
+    invariant top.are_genuine(problem) and top.capacity == settings.leaders
+    invariant every later in at..sequences.size { top.accounts_for(sequences[later]) }
+
+    top.offer(playouts.retrace(problem, sequence, settings.shortlist))
   }
 
   var search = Search.from_weights(problem, weights, settings)
-  search.levels[0].leaders = given
+  search.levels[0].leaders = top
+  search.given = proof_only(sequences)
   search
 }
 
@@ -159,6 +182,10 @@ pub fn Search.run(edit self, random: fn() -> Fraction) -> Sequence<P> fails Scor
   claim if succeeds { @playouts == @settings.total_playouts() }
   claim if succeeds {
     every sequence in @played { result.score >= sequence.score }
+  }
+
+  claim if succeeds {
+    every sequence in @given { result.score >= sequence.score }
   }
 
   claim if succeeds { @best() is some(best) and identical(result, best) }
@@ -226,6 +253,7 @@ fn Search.record(edit self, take playout: playouts.Playout<P>) {
     invariant every level in @levels { level.leaders.are_genuine(@problem) }
     invariant found.are_genuine(@problem) and found.reaches(old playout.sequence.score)
     invariant @levels[0].rounds_left != 0
+    invariant every sequence in @given { @levels[0].leaders.accounts_for(sequence) }
     invariant every level in @levels { level.leaders.capacity == @settings.leaders }
     invariant found.capacity == @settings.leaders and found.accounts_for(old playout.sequence)
     invariant every at, level in old @levels {
@@ -279,6 +307,7 @@ pub fn Search.best(self) -> read Sequence<P>? {
   }
 
   claim every sequence in @played { result is some(best) and best.score >= sequence.score }
+  claim every sequence in @given { result is some(best) and best.score >= sequence.score }
   claim (result is none) == @levels.all(level => level.leaders.ranked.is_empty())
 
   proof leaders.scores_are_in_order<P>()
@@ -306,6 +335,13 @@ pub fn Search.leaders(self) -> List<Sequence<P>> {
     }) or (result.size == @settings.leaders and result[result.size - 1].score >= sequence.score)
   }
 
+  // And of all that were given.
+  claim every sequence in @given {
+    (any leader in result {
+      leader.moves == sequence.moves and leader.score >= sequence.score
+    }) or (result.size == @settings.leaders and result[result.size - 1].score >= sequence.score)
+  }
+
   claim every j in 0..result.size {
     every i in 0..j {
       result[i].score >= result[j].score and result[i].moves != result[j].moves
@@ -323,6 +359,8 @@ pub fn Search.leaders(self) -> List<Sequence<P>> {
         if @levels[above].leaders.accounts_for(sequence) { overall.accounts_for(sequence) }
       }
     }
+
+    invariant at == 0 or every sequence in @given { overall.accounts_for(sequence) }
 
     overall.merge(level.leaders)
   }

@@ -58,6 +58,9 @@ fn main() {
 
   var scouted = Search(Scouted { draft, per_player: 0.5 }, Settings { shortlist: 1 })
   Console.print("{scouted.run(() => 0.5).score} {scouted.leaders().size}")
+
+  var again = Search.from_sequences(Scouted { draft, per_player: -0.5 }, scouted.leaders())
+  Console.print("{again.run(() => 0.5).score} {again.leaders().size} {again.best()?.score else []}")
 }
 END
 
