@@ -1,6 +1,6 @@
 // Runs searches that are too large for the other tests, in each direction that one can grow.
 import random
-import rollout { Hint, Problem, Search, Settings, replay }
+import rollout { Hint, Problem, Search, Sequence, Settings, replay }
 import ../demo/tour { Tour }
 
 // Plays `length` moves, each of them one of `width` numbers, and scores their sum.
@@ -55,6 +55,15 @@ fn solve<P: Problem + Copy>(name: Str, problem: P, settings: Settings) -> P.Scor
   best.score
 }
 
+fn restart<P: Problem + Copy>(name: Str, problem: P, plans: [List<P.Move>], settings: Settings) {
+  given = plans.map(moves => Sequence<P> { score: replay(problem, moves), moves })
+  start = Clock.monotonic()
+  var search = Search.from_sequences(problem, given, settings), rng = random.new(1)
+  best = search.run(() => rng.float())
+  if given.any(sequence => sequence.score > best.score) { panic("a starting sequence was lost") }
+  Console.print("{name}: {search.playouts} playouts in {Clock.monotonic() - start}")
+}
+
 fn main() {
   _ = solve("long", Corridor { length: 100_000, width: 2 }, Settings { rounds: 3 })
   _ = solve("wide", Corridor { length: 2, width: 100_000 }, Settings { rounds: 3 })
@@ -74,6 +83,13 @@ fn main() {
   _ = solve("wide, with hints", wide, Settings { rounds: 3 })
   _ = solve("wide, with a short shortlist", wide, Settings { rounds: 3, shortlist: 5 })
   _ = solve("wide, with a long shortlist", wide, Settings { rounds: 3, shortlist: 50_000 })
+
+  plans = List.filled_by(3, n => List.filled(100_000, n))
+  restart("long, from sequences", long, plans, Settings { rounds: 3, shortlist: 2 })
+  restart("wide, from sequences", wide, [[99_999, 99_998], [0, 5]], from_all)
+  many_plans = List.filled_by(100_000, n => List.filled_by(5, at => n / Int(10).pow(at) % 10))
+  digits = Corridor { length: 5, width: 10 }
+  restart("from many sequences", digits, many_plans, Settings { leaders: 1000 })
 
   unhinted = Settings { levels: 3, rounds: 30, learn_from: :all_leaders, hint_strength: 0.0 }
   score = solve("tour", Tour.grid(6), unhinted)
