@@ -64,6 +64,7 @@ each other, so it can't mean "close enough".
 |-|-|
 | `Search(problem, settings)` | Starts with every weight at 0. |
 | `Search.from_weights(problem, weights, settings)` | Starts from a Map of weights. It fails if one isn't finite. |
+| `Search.from_sequences(problem, sequences, settings, weights)` | Starts from sequences that you already have, and from weights if you give them. See [Starting from sequences](#starting-from-sequences). |
 | `run(random)` | Makes all the remaining playouts, and returns the best sequence, which has `moves` and a `score`. |
 | `step(random)` | Makes one playout. To pause, stop calling it. |
 | `is_finished()`, `playouts` | Say how far it has got. |
@@ -167,8 +168,64 @@ option is forced, so a shortlist of 1 gives plain greedy play. `replay` ignores 
 shortlist, and accepts any legal moves.
 
 **A shortlist can rule out the best sequence.** If that needs even one move that's left off, no
-amount of searching will find it. A low hint alone only makes a move less likely, which learning can
-make up for.
+amount of searching will find it, though you can start from it. A low hint alone only makes a move
+less likely, which learning can make up for.
+
+## Starting from sequences
+A search can start from another's leaders, or from plans of your own. Its best sequence is then never
+worse than any of them.
+
+```stet
+import random
+import local/rollout { Problem, Search, Sequence, Settings, replay }
+
+// Guess a code of digits, for a point for each one that's right.
+data Lock { code: List<Int> }
+
+Lock is Problem {
+  fn start(self) -> List<Int> { [] }
+
+  fn legal_moves(self, guess: List<Int>) -> List<Int> {
+    if guess.size < @code.size { List.filled_by(10, digit => digit) } else { [] }
+  }
+
+  fn play(self, edit guess: List<Int>, digit: Int) { guess.push(digit) }
+  fn key(self, guess: List<Int>, digit: Int) -> (Int, Int) { (guess.size, digit) }
+
+  fn score(self, guess: List<Int>) -> Int {
+    List.filled_by(guess.size, at => Int(guess[at] == @code[at])).sum()
+  }
+}
+
+fn main() {
+  lock = Lock { code: [3, 1, 4, 1, 5, 9, 2, 6] }
+  var first = Search(lock, Settings { rounds: 5 }), rng = random.new(1)
+  before = first.run(() => rng.float())
+
+  // Start from its leaders, and from a plan of your own, whose score `replay` gives.
+  moves: List<Int> = [3, 1, 4, 0, 0, 0, 0, 0]
+  plan = Sequence<Lock> { score: replay(lock, moves), moves }
+  var second = Search.from_sequences(lock, first.leaders() + [plan], Settings { rounds: 30 })
+  after = second.run(() => rng.float())
+  Console.print("{before.score} right, and then {after.score}")  // 5 right, and then 8
+}
+```
+
+To carry over what the first one learned as well, add `weights: first.weights()`.
+
+- **Each sequence has to replay to exactly its score.** Otherwise `from_sequences` fails with a
+  `SequenceError`, which has the index of the first that doesn't. It's `:does_not_replay(index, why)`
+  if a move is illegal or they stop early, and `:wrong_score(index)` for any other score, or a NaN.
+  So take a score from `replay` if you've added it up another way, or have changed the problem.
+- They become the top level's leaders, and show at once in `best` and `leaders`. Lower levels begin
+  with none. Those with the same moves count once, and only the best `leaders` of them are kept. Of
+  two that tie, the one that you listed first ranks first, and a playout ranks ahead of both.
+- They aren't playouts, and draw no random numbers.
+- Giving them changes no weight. The top level learns from its leaders at the end of each of its
+  rounds, whether they were given or played, with this search's hints and settings. So its first
+  round plays just as it would without them.
+- Their moves needn't be on the shortlist. One that's off it teaches nothing, and the sequence's other
+  moves teach as usual. So a search can return a starting sequence that it couldn't have played.
 
 ## What's proved
 - Every sequence from `run`, `best` and `leaders` is legal, plays to the end, and has exactly the
@@ -179,8 +236,12 @@ make up for.
 - No step makes a level's leader worse. No playout that has counted beats the sequence from `run` or
   `best`.
 - `leaders` returns sequences with different moves, best first, and no more than were asked for. It
-  only leaves out a playout if one that it returns has equal moves and scores as much, or if it has
-  no more room and all of them score as much.
+  only leaves out a playout or a starting sequence if one that it returns has equal moves and scores
+  as much, or if it has no more room and all of them score as much.
+- No starting sequence beats the sequence from `run`, or the one from `best` at any pause.
+- `from_sequences` fails exactly when a sequence doesn't replay to its score or a weight isn't finite,
+  so it accepts another search's leaders on the same problem. Its search begins with no playouts and
+  just the weights that you gave. With an empty list, it's the very search that `from_weights` makes.
 - A step changes the weights of only one level that it leaves under way. Those above keep exactly
   the weights that they had. That level is nudged toward its best leader at the whole learning rate,
   or with `:all_leaders` toward all of them at an equal share. Gathering their choices into one
@@ -222,12 +283,16 @@ not end. That's a playout's, which ends only if your problem's play does.
 - That play and learning use each state's hints at the strength that you set, and that hints change
   nothing at a strength of 0 or where a state's are all the same, unless there's a shortlist.
 - That a move that's left off the shortlist, or is alone on it, teaches nothing.
+- That a starting sequence teaches what it would if it had been played, apart from its moves that are
+  off the shortlist, and that lower levels begin with no leaders.
+- Which sequence a `SequenceError` names, and why.
 - That with `:all_leaders`, a leader's rank doesn't change what's learned from it.
-- How ties between scores are broken.
+- How ties between scores are broken, including those of starting sequences.
 - That pausing changes nothing when the random numbers vary.
 - The default settings, and the limits on them, on a hint and on a random number.
 
 tests/model.tests compares the search, playout by playout, with a plain recursive version.
-test/large.stet runs searches of 100,000 moves, options or levels, and one of a million playouts.
-test/user.sh adds the package to a new program, and runs both examples above.
+test/large.stet runs searches of 100,000 moves, options, levels or starting sequences, and one of a
+million playouts.
+test/user.sh adds the package to a new program, and runs the three examples above.
 test/user_claims.sh adds it to one that has a claim of its own, and proves that.

@@ -35,3 +35,5 @@ expect_printed() {
 expect_printed '[0, 2] is worth 46'
 use_example 2
 expect_printed '110 blocks'
+use_example 3
+expect_printed '5 right, and then 8'
