@@ -95,7 +95,14 @@ fn choose_move<P: Problem>(
 
 // Follows a sequence that was found some other way, so that it can be ranked and learned from just
 // as if it had been played.
-pub fn retrace<P: Problem>(problem: P, sequence: Sequence<P>, shortlist: Count?) -> Playout<P> {
+//
+// If this were `pub`, its `proved require` would have every user's build prove the package's
+// claims.
+internal fn retrace<P: Problem>(
+  problem: P,
+  sequence: Sequence<P>,
+  shortlist: Count?,
+) -> Playout<P> {
   proved require earns(problem, sequence.moves, sequence.score)
   claim identical(result.sequence.moves, sequence.moves) and result.sequence.score == sequence.score
   claim earns(problem, result.sequence.moves, result.sequence.score)

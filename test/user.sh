@@ -24,9 +24,12 @@ case $report in
   *) echo "that isn't what README.md says is reported"; exit 1 ;;
 esac
 
-# Checks that the program is proved, and prints this.
+# Checks that the program is proved, and prints this. It has no claims, so it shouldn't have to prove
+# the package's, which is slow and can fail for a user's types.
 expect_printed() {
-  stet prove
+  verdict=$(stet prove 2>&1) || { echo "$verdict"; exit 1; }
+  echo "$verdict"
+  if echo "$verdict" | grep -q '^Proved'; then echo "it had to prove the package's claims"; exit 1; fi
   printed=$(stet run src/main.stet)
   echo "$printed"
   [ "$printed" = "$1" ]
