@@ -229,40 +229,46 @@ To carry over what the first one learned as well, add `weights: first.weights()`
 
 ## What's proved
 - Every sequence from `run`, `best` and `leaders` is legal, plays to the end, and has exactly the
-  score that `replay` gives it. `replay` accepts all such moves and no others.
-- With a shortlist of N, each move of every playout that has counted is legal, and has fewer than N
-  legal moves ahead of it, by a higher hint or by an equal one that's listed earlier. Gathering a
-  state's hints into a list, and that every such move gets its chance, are only tested.
-- No step makes a level's leader worse. No playout that has counted beats the sequence from `run` or
-  `best`.
-- `leaders` returns sequences with different moves, best first, and no more than were asked for. It
+  score that `replay` gives it. `replay` accepts all such sequences and no others. Here a move is
+  legal if it equals a legal one by `==`.
+- With a shortlist of N, each move that the search plays is legal, and has fewer than N legal moves
+  ahead of it, by a higher hint or by an equal one that's listed earlier. That the search compares
+  the right hints, and that every move on the shortlist gets its chance, are only tested.
+- No step makes a level's leader worse. No playout or starting sequence beats the sequence from
+  `run`, or the one from `best` at any pause.
+- `leaders` returns sequences with different moves, best first, and no more than you asked for. It
   only leaves out a playout or a starting sequence if one that it returns has equal moves and scores
   as much, or if it has no more room and all of them score as much.
-- No starting sequence beats the sequence from `run`, or the one from `best` at any pause.
 - `from_sequences` fails exactly when a sequence doesn't replay to its score or a weight isn't finite,
   so it accepts another search's leaders on the same problem. Its search begins with no playouts and
-  just the weights that you gave. With an empty list, it's the very search that `from_weights` makes.
-- A step changes the weights of only one level that it leaves under way. Those above keep exactly
-  the weights that they had. That level is nudged toward its best leader at the whole learning rate,
-  or with `:all_leaders` toward all of them at an equal share. Gathering their choices into one
-  nudge, and what a nudge does, are only tested.
-- A step makes one playout, by the weights that `weights` returned. A search is finished exactly
-  when it has made `rounds`^`levels` of them.
-- From any pause, `run` leaves the search just as stepping to the end would, and returns what `best`
-  then does. **The first half is proved only for a `random` that always returns the same number,**
-  whichever that is, since the prover can't compare runs that change a generator.
+  just the weights that you gave. With an empty list, it's the same search that `from_weights` makes.
+- A lower level's learning never alters the weights of a level above it.
+- The lowest level that's still under way after a step has had one nudge to its weights. That's from
+  its best leader at the whole learning rate, or with `:all_leaders` from all of them at an equal
+  share. That the nudge favors the moves that those leaders played, and by how much, is only tested.
+- Until the search is finished, a step makes one playout, and hands it the weights that `weights`
+  returned. How those steer its moves is only tested. A search is finished exactly when it has made
+  `rounds`^`levels` playouts.
+- `run` returns what `best` does afterward. From any pause, it leaves the search just as stepping to
+  the end would, **but that's proved only for a `random` that always returns the same number.**
 - `run` and `step` fail only if some sequence scores NaN, and a step that fails leaves the search as
   it was. `from_weights` fails exactly when a weight isn't finite.
 - A search ends if play always does. The package has no index, range or sum that can fail, and
   panics only as the next section says.
 
-The proofs are checked for `Unruly` in proved.stet, a problem whose rules can be anything so long as
-play ends, whose moves are floats, and whose scores are pairs of floats. Most are also checked for
-the demo's tour, and for a problem whose moves are Sets and whose scores are lists. They don't cover
-running out of memory, or a member of your problem that panics or never returns.
+A playout that scores NaN doesn't count in any of these. Nor do they cover running out of memory, or
+a member of your problem that panics or never returns.
 
-They aren't checked for your own types unless your program has claims of its own. Its release then
-proves some of them again, and fails if it can't.
+The proofs are for sample problems, and not for your own types. The main one is `Unruly` in
+proved.stet, whose rules can be anything so long as play ends, whose moves are floats, and whose
+scores are pairs of floats. Most are also checked for the demo's tour, and for a problem whose moves
+are Sets and whose scores are lists.
+
+**If your program has claims of its own, or calls `from_sequences`, `stet release` proves some of them
+again for your types, and fails if it can't.** At present it has failed for every program that we've
+tried that calls `from_sequences`, including the example above, though they build and run. It also
+fails for a program with claims whose moves are Maps and whose scores are lists of floats. See
+REVIEWS.md.
 
 ## What's checked as it runs
 A search panics if `random` or `move_hint` returns a number that's out of range, if it picks a move
@@ -285,6 +291,7 @@ not end. That's a playout's, which ends only if your problem's play does.
 - That a move that's left off the shortlist, or is alone on it, teaches nothing.
 - That a starting sequence teaches what it would if it had been played, apart from its moves that are
   off the shortlist, and that lower levels begin with no leaders.
+- That a search only returns sequences that it played or was given.
 - Which sequence a `SequenceError` names, and why.
 - That with `:all_leaders`, a leader's rank doesn't change what's learned from it.
 - How ties between scores are broken, including those of starting sequences.
@@ -295,4 +302,5 @@ tests/model.tests compares the search, playout by playout, with a plain recursiv
 test/large.stet runs searches of 100,000 moves, options, levels or starting sequences, and one of a
 million playouts.
 test/user.sh adds the package to a new program, and runs the three examples above.
-test/user_claims.sh adds it to one that has a claim of its own, and proves that.
+test/user_claims.sh adds it to one that has a claim of its own, and proves that. Neither releases its
+program.
