@@ -107,3 +107,90 @@ Each of these follows the rules as they're written, but could hurt a user.
 4. **Time grows with the square of the number of leaders.** Each call of `leaders()`, and
    `from_sequences`, takes 0.2 s with 10,000 of them and about 26 s with 100,000. SPEC.md only asks
    for a few.
+
+## 2027-01-09, second review, at 0e02b20
+The code is the same as above, so bugs 1 and 2 still stand. I tried what that review didn't list:
+- Sixteen mixes of types, with records, variants, optionals, Texts, Decimals, Durations and Frozen
+  values, and with a NaN inside a record, list, array or Frozen. Also hints that are declared wrongly.
+- Releasing nine programs with a claim of their own, one under `must only panic explicitly`, and
+  libraries for JavaScript, WebAssembly and Python. None calls `from_sequences`, and all were released.
+  JavaScript and WebAssembly gave exactly the native scores.
+- A search inside another's `score`, copies that carry on in four tasks from every pause, a search fed
+  its own leaders twice, leaders saved as JSON, a problem with no moves, and the largest Int for
+  `rounds`, `leaders` and `shortlist`.
+- Queens, packing, change, walks and jobs whose best answers are known, against random play. README.md's
+  advice on strengths and on `:all_leaders` held, the first on another set of stops.
+- Time and memory, as the stops, the starting weights and the levels grow.
+
+I found no wrong sequence, score or weight, and one search that's far too slow.
+
+### Bug 3: starting weights that play never reaches turn seconds into minutes
+**Input:** a walk of 50 steps from the middle of a map, whose starting weights favor east in each
+cell. This program searches a map of 100 by 100 cells, and then one of 1,000 by 1,000. No move is made
+from outside the smaller one. Set it up as for bug 1, and run out/main.
+
+```stet
+import random
+import local/rollout { Problem, Search, Settings }
+
+data Hike {}
+data Spot { x: Int, y: Int, steps: Int }
+
+Hike is Problem {
+  fn start(self) -> Spot { Spot { x: 0, y: 0, steps: 0 } }
+  fn legal_moves(self, at: Spot) -> List<Int> { if at.steps < 50 { [0, 1, 2, 3] } else { [] } }
+
+  fn play(self, edit at: Spot, way: Int) {
+    at.x += Int(way == 0) - Int(way == 1)
+    at.y += Int(way == 2) - Int(way == 3)
+    at.steps += 1
+  }
+
+  fn key(self, at: Spot, way: Int) -> (Int, Int, Int) { (at.x, at.y, way) }
+  fn score(self, at: Spot) -> Int { at.x }
+}
+
+fn main() {
+  for reach in [50, 500] {
+    var weights = Map<(Int, Int, Int), F64>(), rng = random.new(1)
+    for x in -reach..reach {
+      for y in -reach..reach {
+        for way in 0..4 { weights[(x, y, way)] = if way == 0 { 0.5 } else { 0.0 } }
+      }
+    }
+
+    start = Clock.monotonic()
+    var search = Search.from_weights(Hike {}, weights, Settings { levels: 3 })
+    Console.print("{search.run(() => rng.float()).moves} in {Clock.monotonic() - start}")
+  }
+}
+```
+
+**Right answer:** both take about 7 s, since they make the same million playouts and learn the same
+things. README.md offers a Map of starting weights with no word on its size, and a user has to list
+every key beforehand, so a table for the whole map is ordinary use.
+
+**What it did:** it printed the same moves twice, after 7 s and then after **189 s**. With
+`levels: 1` the extra weights cost nothing, and it gets worse with more levels and fewer rounds. For
+the same 10,000 playouts of such a walk:
+
+| Levels and rounds | 1 and 10,000 | 2 and 100 (the default) | 4 and 10 |
+|-|-|-|-|
+| 40,000 weights | 0.06 s | 0.07 s | 0.15 s |
+| 4,000,000 weights | 0.07 s | 2.0 s | 19 s |
+
+### For the owner to decide
+5. **The ticket's 240 jobs lose to random play again on 20 similar machines.** The key is still the
+   machine. README.md allows this for a poor key, but doesn't say how to tell one, and the ticket on
+   overshooting called this key ordinary use. These are the minutes over seeds 1 to 10:
+
+   | Minutes for a job | Best | Default | `:all_leaders` | Random (rate 0) | Key is job and machine |
+   |-|-|-|-|-|-|
+   | 1 on each machine | 12 | 16 to 18 | 15 to 17 | 14 to 15 | 13 to 14 |
+   | 10, 11, 12, 10, 11 and so on | 132 | 180 to 204 | 165 to 180 | 154 to 160 | 140 to 143 |
+
+   Should README.md say to put the position in the key where the best plan spreads its moves evenly?
+6. **A large problem with no shortlist takes gigabytes, and README.md doesn't warn of it.** The demo's
+   tour on random stops took 166 MB for 1,000 stops and 10 rounds. With only 4 rounds it took 1.4 GB
+   for 3,000 stops and 3.7 GB for 5,000, though the answer is a few lists of stops. With
+   `shortlist: 5`, the 3,000 took about 13 MB. Should README.md say so?
