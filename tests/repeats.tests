@@ -1,6 +1,6 @@
 // How a round learns about a key that a sequence plays more than once.
 import random
-import rollout { Count, Fraction, LearnFrom, Problem, Search, Settings }
+import rollout { Count, Fraction, LearnFrom, Problem, Search, Sequence, Settings, replay }
 import ./puzzles { Lock }
 
 // The figures are from the package as it was before it divided any change.
@@ -40,6 +40,18 @@ Workshop is Problem {
 test "240 jobs on four machines take 125 minutes at most, where the best plan takes 120" {
   var search = Search(Workshop { jobs: 240, minutes: [6, 3, 2, 1] })
   var rng = random.new(each(1, 2, 3))
+  expect search.run(() => rng.float()).score >= -125
+}
+
+test "a starting plan that leaves machines idle doesn't freeze the search" {
+  (settings, moves) = each(
+    (Settings { levels: 1, rounds: 10_000 }, List.filled(240, 3)),
+    (Settings { levels: 2, rounds: 20 }, List.filled(80, 2) + List.filled(160, 3)),
+  )
+
+  workshop = Workshop { jobs: 240, minutes: [6, 3, 2, 1] }
+  plan = Sequence<Workshop> { score: replay(workshop, moves), moves }
+  var search = Search.from_sequences(workshop, [plan], settings), rng = random.new(each(1, 2, 3))
   expect search.run(() => rng.float()).score >= -125
 }
 
