@@ -15,8 +15,8 @@
 5. Pausing changes nothing: the same random numbers give the same result, wherever I pause.
 6. A whole search makes exactly rounds^levels playouts.
 7. A round never raises a weight by more than the learning rate, apart from rounding.
-8. If no sequence plays a key twice, no change is divided: the same random numbers give exactly the
-   sequences and weights that they would without that rule.
+8. If no sequence plays a key twice, no change is divided and no fall is limited: the same random
+   numbers give exactly the sequences and weights that they would without those rules.
 9. With a shortlist of N, every move that the search plays is legal, and has fewer than N legal moves
    ahead of it, by a higher hint or by an equal one that's listed earlier.
 10. With no shortlist, if the strength is 0, or if each state gives all its moves the same hint,
@@ -25,8 +25,10 @@
 11. A search's best sequence is never worse than one that it started from.
 12. With an empty list of starting sequences, the same random numbers give exactly the sequences and
     weights that they would with no list.
+13. In a round where any key's change is divided, no weight falls by more than the learning rate,
+    apart from rounding.
 
-Rules 1 to 8 hold with any hints, strength and shortlist, and all of them with any starting
+Rules 1 to 8 and 13 hold with any hints, strength and shortlist, and all of them with any starting
 sequences. Those aren't playouts, so rule 6 doesn't count them, and rule 9 doesn't limit their moves.
 
 ## Other rules

@@ -71,10 +71,13 @@ fn adapted(knapsack: Knapsack, settings: Settings, weights: Weights, examples: [
     }
   }
 
+  repeats_a_key = plays.any((_, count) => count > examples.size)
   var next = copy weights
   for key, change in changes {
     times = F64(plays.get(key) else 0) / F64(examples.size)
-    next.get_or_insert(key, 0.0) += if times > 1.0 { change / times } else { change }
+    divided = if times > 1.0 { change / times } else { change }
+    falls_too_far = repeats_a_key and divided < -settings.learning_rate
+    next.get_or_insert(key, 0.0) += if falls_too_far { -settings.learning_rate } else { divided }
   }
 
   next
