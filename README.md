@@ -89,8 +89,12 @@ doesn't count.
 **If the leader played a key more than once, the round's change to its weight is divided by that
 number,** at every level and rate. So a round never raises a weight by more than the learning rate,
 apart from rounding. Each key has its own number, and forced moves don't count. With `:all_leaders`
-it's the mean over the leaders that the level holds, if that's more than 1. A key that was played
-once, or only passed over, changes in full, so its weight can fall by more than the rate.
+it's the mean over the leaders that the level holds, if that's more than 1.
+
+**In a round where any key's change is divided, no weight falls by more than the learning rate,** so
+one round can't shut out a key that the leader kept passing over. A larger fall, after any division,
+stops at the rate. That's the whole rate even with `:all_leaders`. In other rounds every change is
+made in full, so a weight can fall by more.
 
 The search can only learn what its keys tell apart, so with a poor key it may not beat random play.
 
@@ -285,7 +289,8 @@ not end. That's a playout's, which ends only if your problem's play does.
 - That a nudge only raises the weight of a key that was played, and only lowers that of one that was
   passed over.
 - That a key's change is divided by its number of plays, that a round raises no weight by more than
-  the rate, and that nothing is divided if no sequence plays a key twice.
+  the rate, and that one which divides any change lowers none by more. Also that nothing is divided or
+  limited if no sequence plays a key twice.
 - That play and learning use each state's hints at the strength that you set, and that hints change
   nothing at a strength of 0 or where a state's are all the same, unless there's a shortlist.
 - That a move that's left off the shortlist, or is alone on it, teaches nothing.

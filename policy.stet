@@ -118,11 +118,14 @@ pub fn Chooser.into_trail(take self) -> Trail<K> { @trail }
 // share of the rate that's equal to its chance.
 //
 // The trail may hold the choices of several sequences. If they played a key more than once on
-// average, its change is divided by that mean, or else its many gains would overshoot.
+// average, its change is divided by that mean, or else its many gains would overshoot. No weight
+// then falls by more than `max_fall`, or else a key that they kept passing over would be lost to
+// the search.
 pub fn nudge<K: Key + Copy + Owned>(
   edit weights: Map<K, F64>,
   trail: Trail<K>,
   rate: LearningRate,
+  max_fall: LearningRate,
   strength: HintStrength = 1.0,
   sequences: Size = 1,
 ) {
@@ -161,6 +164,12 @@ pub fn nudge<K: Key + Copy + Owned>(
   }
 
   for (at, mean_plays) in repeated { weights.value_at(positions[at]) /= mean_plays }
+  if not repeated.is_empty() {
+    for position in positions {
+      if weights.value_at(position) < -max_fall { weights.value_at(position) = -max_fall }
+    }
+  }
+
   after = List.filled_by(positions.size, at => before[at] + weights.value_at(positions[at]))
   for at, position in positions { weights.value_at(position) = after[at] }
 }

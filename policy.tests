@@ -25,6 +25,17 @@ fn trail_of(choices: [(List<Char>, Size)]) -> Trail<Char> {
   trail
 }
 
+fn nudged(
+  weights: Map<Char, F64>,
+  trail: Trail<Char>,
+  rate: LearningRate,
+  sequences: Count = 1,
+) -> Map<Char, F64> {
+  var next = copy weights
+  nudge(edit next, trail, share_of(rate, sequences), max_fall: rate, sequences: sequences)
+  next
+}
+
 test "an option's chance is in proportion to e^weight, however heavy they all are" {
   base = each(0.0, 5000.0, -5000.0)
   weights = [base, base + F64(2).ln(), base + F64(5).ln()]
@@ -68,33 +79,29 @@ test "a trail that's extended has the choices of both" {
 }
 
 test "a nudge moves weight from the options to the one that was chosen" {
-  var weights = Map.of_pairs([('z', 7.0)])
-  nudge(edit weights, trail_of([(['a', 'b', 'c', 'd'], 1)]), 2.0)
+  weights = nudged(Map.of_pairs([('z', 7.0)]), trail_of([(['a', 'b', 'c', 'd'], 1)]), 2.0)
   expect weights == Map.of_pairs([('a', -0.5), ('b', 1.5), ('c', -0.5), ('d', -0.5), ('z', 7.0)])
 }
 
 test "every chance in a nudge comes from the weights before it" {
-  var weights = Map<Char, F64>()
-  nudge(edit weights, trail_of([(['a', 'b'], 0), (['a', 'b'], 0)]), 1.0)
+  weights = nudged(Map(), trail_of([(['a', 'b'], 0), (['a', 'b'], 0)]), 1.0)
   expect weights == Map.of_pairs([('a', 0.5), ('b', -1.0)])
 }
 
 test "options that share a key each give up their share" {
-  var weights = Map<Char, F64>()
-  nudge(edit weights, trail_of([(['a', 'a', 'a', 'b'], 0)]), 1.0)
+  weights = nudged(Map(), trail_of([(['a', 'a', 'a', 'b'], 0)]), 1.0)
   expect weights == Map.of_pairs([('a', 0.25), ('b', -0.25)])
 }
 
 test "a choice among options that all share a key counts as a play of it" {
-  var weights = Map<Char, F64>()
-  nudge(edit weights, trail_of([(['a', 'b'], 0), (['a', 'a'], 1)]), 1.0)
+  weights = nudged(Map(), trail_of([(['a', 'b'], 0), (['a', 'a'], 1)]), 1.0)
   expect weights == Map.of_pairs([('a', 0.25), ('b', -0.5)])
 }
 
 test "the largest weights stay finite at the largest rate" {
   most = F64.max_value()
-  var weights = Map.of_pairs([('a', most), ('b', -most), ('c', -most)])
-  nudge(edit weights, trail_of([(['a', 'b'], 0), (['b', 'c'], 0)]), 1e100)
+  before = Map.of_pairs([('a', most), ('b', -most), ('c', -most)])
+  weights = nudged(before, trail_of([(['a', 'b'], 0), (['b', 'c'], 0)]), 1e100)
   expect weights.all((_, weight) => weight.is_finite())
 }
 
@@ -112,11 +119,8 @@ test "at any rate, a key only gains if it's taken, and only loses if it's passed
   exponent: Exponent,
 ) {
   before = Map.of([0, 1, 2, 3], at => (['a', 'b', 'c', 'd'][at], F64(start[at])))
-  var weights = copy before
   trail = trail_of(picks.map(pick => (pick.options(), pick.before.size)))
-  nudge(edit weights, trail, F64(10).pow(F64(exponent)))
-
-  for key, weight in weights {
+  for key, weight in nudged(before, trail, F64(10).pow(F64(exponent))) {
     was_taken = picks.any(pick => pick.taken == key and pick.options().any(other => other != key))
     was_passed_over = picks.any(pick => pick.taken != key and pick.options().has(key))
     expect was_taken or weight <= before[key]
@@ -129,8 +133,7 @@ test "at any rate, choices that cancel out leave the weights as they were" (
   exponent: Exponent,
 ) {
   before = Map.of_pairs([('a', F64(weight)), ('b', F64(weight))])
-  var weights = copy before
-  nudge(edit weights, trail_of([(['a', 'b'], 0), (['a', 'b'], 1)]), F64(10).pow(F64(exponent)))
+  weights = nudged(before, trail_of([(['a', 'b'], 0), (['a', 'b'], 1)]), F64(10).pow(F64(exponent)))
   expect weights == before
 }
 
@@ -171,9 +174,8 @@ test "at any rate, a nudge is exactly the usual one if no sequence takes a key t
   sequences = ([first] + others).map(picks => without_repeats(picks))
   picks = sequences.flat_map(picks => picks)
   trail = trail_of(picks.map(pick => (pick.options(), pick.before.size)))
-  rate = share_of(F64(10).pow(F64(exponent)), sequences.size)
+  rate = F64(10).pow(F64(exponent))
   before = Map.of([0, 1, 2, 3], at => (['a', 'b', 'c', 'd'][at], F64(start[at]) / 16.0))
-  var weights = copy before
-  nudge(edit weights, trail, rate, sequences: sequences.size)
-  expect weights == undivided(before, picks, rate)
+  expect nudged(before, trail, rate, sequences.size)
+    == undivided(before, picks, share_of(rate, sequences.size))
 }

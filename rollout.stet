@@ -389,9 +389,10 @@ fn learn<P: Problem>(edit weights: Map<P.Key, F64>, from: Leaders<P>, settings: 
   require not from.ranked.is_empty()
   claim is_learned(weights, old weights, from, settings)
 
-  strength = settings.hint_strength
+  (rate, strength) = (settings.learning_rate, settings.hint_strength)
   match settings.learn_from {
-    :best => policy.nudge(edit weights, from.ranked[0].trail, settings.learning_rate, strength)
+    :best =>
+      policy.nudge(edit weights, from.ranked[0].trail, rate, max_fall: rate, strength: strength)
     :all_leaders => {
       // They share one nudge. If each had its own, the last would count for the most.
       var trail = Trail<P.Key>.new()
@@ -401,8 +402,15 @@ fn learn<P: Problem>(edit weights: Map<P.Key, F64>, from: Leaders<P>, settings: 
         trail.extend(leader.trail)
       }
 
-      share = policy.share_of(settings.learning_rate, from.ranked.size)
-      policy.nudge(edit weights, trail, share, strength, sequences: from.ranked.size)
+      share = policy.share_of(rate, from.ranked.size)
+      policy.nudge(
+        edit weights,
+        trail,
+        share,
+        max_fall: rate,
+        strength: strength,
+        sequences: from.ranked.size,
+      )
     }
   }
 }
@@ -456,14 +464,13 @@ spec fn is_learned<P: Problem>(
   opaque
 
   if from.ranked.is_empty() { return false }
-  strength = settings.hint_strength
   identical(weights, match settings.learn_from {
-    :best => nudged(had, from.ranked[0].trail, settings.learning_rate, strength, sequences: 1)
+    :best => nudged(had, from.ranked[0].trail, settings.learning_rate, settings, sequences: 1)
     :all_leaders => nudged(
       had,
       trail_of_all(from.ranked),
       policy.share_of(settings.learning_rate, from.ranked.size),
-      strength,
+      settings,
       sequences: from.ranked.size,
     )
   })
@@ -480,14 +487,14 @@ fn trail_of_all<P: Problem>(examples: [playouts.Playout<P>]) -> Trail<P.Key> {
 fn nudged<K: Key + Copy + Owned>(
   weights: Map<K, F64>,
   trail: Trail<K>,
-  rate: LearningRate,
-  strength: HintStrength,
+  share: LearningRate,
+  settings: Settings,
   sequences: Size,
 ) -> Map<K, F64> {
   require sequences >= 1
 
   var next = copy weights
-  policy.nudge(edit next, trail, rate, strength, sequences)
+  policy.nudge(edit next, trail, share, settings.learning_rate, settings.hint_strength, sequences)
   next
 }
 

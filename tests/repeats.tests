@@ -95,8 +95,9 @@ fn learned<P: Problem>(
   numbers: [Fraction],
   rounds: Count = 1,
   learn_from: LearnFrom = :best,
+  learning_rate: F64 = 1.0,
 ) -> Map<P.Key, F64> {
-  var search = Search(problem, Settings { levels: 1, rounds, learn_from }), drawn = 0
+  var search = Search(problem, Settings { levels: 1, rounds, learn_from, learning_rate }), drawn = 0
   _ = search.run(() => {
     drawn += 1
     numbers[drawn - 1]
@@ -115,9 +116,19 @@ test "a key's change is divided by the number of times that it was played" {
   expect is_near(weights[1], 1.0 / 3.0) and is_near(weights[0], -1.0)
 }
 
-test "a key that was only passed over changes in full" {
+test "where a key was repeated, one that was only passed over falls by just the rate" {
   weights = learned(four_digits, [0.9, 0.9, 0.9, 0.9])
-  expect is_near(weights[1], 0.5) and is_near(weights[0], -2.0)
+  expect is_near(weights[1], 0.5) and is_near(weights[0], -1.0)
+
+  slower = learned(four_digits, [0.9, 0.9, 0.9, 0.9], learning_rate: 0.5)
+  expect is_near(slower[1], 0.25) and is_near(slower[0], -0.5)
+}
+
+test "a fall is divided before it's limited" {
+  // Key 0 is played twice, so its fall of 1.5 or 4 is halved.
+  (choices, weight) = each((7, -0.75), (12, -1.0))
+  numbers: List<Fraction> = List.filled_by(choices, at => if at < 2 { 0.1 } else { 0.9 })
+  expect is_near(learned(Digits { choices, target: choices }, numbers)[0], weight)
 }
 
 test "a loss is divided just as a gain is" {
@@ -127,7 +138,7 @@ test "a loss is divided just as a gain is" {
 
 test "forced moves don't count as plays of their key" {
   weights = learned(Digits { choices: 4, forced: 3, target: 7 }, [0.9, 0.9, 0.9, 0.9])
-  expect is_near(weights[1], 0.5) and is_near(weights[0], -2.0)
+  expect is_near(weights[1], 0.5) and is_near(weights[0], -1.0)
 }
 
 // The same puzzle, with the pair of position and digit as its key.
@@ -146,6 +157,55 @@ test "keys that were played once change in full" {
   for at, digit in [1, 1, 1, 0] {
     expect is_near(weights[(at, digit)], 0.5) and is_near(weights[(at, 1 - digit)], -0.5)
   }
+}
+
+// The same puzzle, where each position's 1 has its own key, and every 0 has the key -1.
+data SharedZero { digits: Digits }
+
+SharedZero is Problem {
+  fn start(self) -> Tally { @digits.start() }
+  fn legal_moves(self, tally: Tally) -> List<Int> { @digits.legal_moves(tally) }
+  fn play(self, edit tally: Tally, digit: Int) { @digits.play(edit tally, digit) }
+
+  fn key(self, tally: Tally, digit: Int) -> Int {
+    if digit == 0 { -1 } else { tally.moves }
+  }
+
+  fn score(self, tally: Tally) -> Int { @digits.score(tally) }
+}
+
+test "where no key was repeated, a weight can fall by more than the rate" {
+  problem = SharedZero { digits: four_digits }
+  weights = learned(problem, [0.9, 0.9, 0.9, 0.9], learn_from: each(LearnFrom.all))
+  expect is_near(weights[each(0..4)], 0.5) and is_near(weights[-1], -2.0)
+}
+
+// Returns the weights after learning from this sequence, and from what these random numbers play.
+fn learned_beside<P: Problem>(
+  take problem: P,
+  given: Sequence<P>,
+  numbers: [Fraction],
+) -> Map<P.Key, F64> {
+  settings = Settings { levels: 1, rounds: 1, learn_from: :all_leaders }
+  var search = Search.from_sequences(problem, [given], settings), left = numbers.reversed()
+  _ = search.run(() => left.pop() else panic("there's a number for each choice"))
+  search.weights()
+}
+
+test "with all leaders, a fall stops at the whole rate, and not at a leader's share" {
+  ones = Sequence<Digits> { score: 0, moves: [1, 1, 1, 1] }
+  weights = learned_beside(four_digits, ones, [0.9, 0.9, 0.9, 0.1])
+  expect is_near(weights[1], 3.0 / 7.0) and is_near(weights[0], -1.0)
+}
+
+test "with all leaders, a fall isn't limited unless some key's mean number of plays is over 1" {
+  ones = Sequence<SharedZero> { score: 0, moves: List.filled(8, 1) }
+  problem = SharedZero { digits: Digits { choices: 8, target: 8 } }
+
+  // The other leader plays the shared key twice or three times, for a mean of 1 or 1.5.
+  (zeros, weight) = each((2, -3.0), (3, -1.0))
+  numbers: List<Fraction> = List.filled_by(8, at => if at < zeros { 0.1 } else { 0.9 })
+  expect is_near(learned_beside(problem, ones, numbers)[-1], weight)
 }
 
 test "with all leaders, a change is divided by their mean number of plays" {
