@@ -27,8 +27,9 @@
     weights that they would with no list.
 13. In a round where any key's change is divided, no weight falls by more than the learning rate,
     apart from rounding.
+14. Starting weights that play never reaches change no sequence, and come back as I gave them.
 
-Rules 1 to 8 and 13 hold with any hints, strength and shortlist, and all of them with any starting
+Rules 1 to 8, 13 and 14 hold with any hints, strength and shortlist, and all of them with any starting
 sequences. Those aren't playouts, so rule 6 doesn't count them, and rule 9 doesn't limit their moves.
 
 ## Other rules

@@ -1,6 +1,6 @@
 // Checks that starting weights which play never reaches change nothing, and don't slow a search.
 import random
-import rollout { Problem, Search, Settings }
+import rollout { Problem, Search, Sequence, Settings }
 
 // Walks 50 steps from (0, 0), each east, west, north or south, and scores how far east it ends.
 data Hike {}
@@ -38,10 +38,17 @@ fn eastward(reach: Int) -> Weights {
   weights
 }
 
-// Finishes the search, and returns how long that took.
+// Finishes the search, after a number of pauses, and returns how long that took.
 fn time_to_finish(edit search: Search<Hike>) -> Duration {
   var rng = random.new(1)
   start = Clock.monotonic()
+  for _ in 0..500 {
+    search.step(() => rng.float())
+    if search.best()?.moves != search.leaders()[0].moves {
+      panic("the best isn't the first leader")
+    }
+  }
+
   _ = search.run(() => rng.float())
   Clock.monotonic() - start
 }
@@ -62,10 +69,33 @@ fn compare(name: Str, take small: Search<Hike>, take large: Search<Hike>) {
 }
 
 fn main() {
-  settings = Settings { levels: 4, rounds: 10 }
+  (small, large) = (eastward(50), eastward(500))
+  four_levels = Settings { levels: 4, rounds: 10 }
   compare(
-    "four levels",
-    Search.from_weights(Hike {}, eastward(50), settings),
-    Search.from_weights(Hike {}, eastward(500), settings),
+    "the plain search",
+    Search.from_weights(Hike {}, small, four_levels),
+    Search.from_weights(Hike {}, large, four_levels),
   )
+
+  var rng = random.new(1)
+  for (levels, rounds) in [(1, 2000), (2, 45), (3, 13), (6, 4), (11, 2), (20, 1)] {
+    settings = Settings {
+      levels,
+      rounds,
+      leaders: 1 + rng.below(5),
+      learn_from: if rng.below(2) == 0 { :best } else { :all_leaders },
+      shortlist: 2 + rng.below(3),
+    }
+
+    plans = List.filled_by(rng.below(3), _ => {
+      moves = List.filled_by(50, _ => rng.below(4))
+      Sequence<Hike> { score: moves.sum(way => Int(way == 0) - Int(way == 1)), moves }
+    })
+
+    compare(
+      "{settings}, from {plans.size} sequences",
+      Search.from_sequences(Hike {}, plans, settings, copy small),
+      Search.from_sequences(Hike {}, plans, settings, copy large),
+    )
+  }
 }

@@ -238,3 +238,25 @@ test "an empty list changes nothing, to the last digit" (
 
   expect search.is_finished() and rng.next() == plain_rng.next()
 }
+
+test "starting weights that play never reaches change nothing, and come back as they were given" (
+  knapsack: Knapsack,
+  small: Small,
+  reached: List<i8>,
+  unreached: Map<u8, F64>,
+  seed: u32,
+) {
+  // A knapsack's keys are from 0 to 3.
+  few = Map.of_pairs(List.filled_by(min(reached.size, 4), key => (key, F64(reached[key]) / 10.0)))
+  extra =
+    unreached.filter((_, weight) => weight.is_finite()).map((n, weight) => (4 + Int(n), weight))
+  many = Map.of_pairs(extra + few.into_list())
+  var plain = Search.from_weights(knapsack, few, small.settings()), plain_rng = random.new(seed)
+  var search = Search.from_weights(knapsack, many, small.settings()), rng = random.new(seed)
+  while not plain.is_finished() {
+    plain.step(() => plain_rng.float())
+    search.step(() => rng.float())
+    expect search.leaders() == plain.leaders()
+    expect bits_of(search) == extra.map(((key, weight)) => (key, weight.bits())) + bits_of(plain)
+  }
+}
