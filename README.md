@@ -69,8 +69,12 @@ each other, so it can't mean "close enough".
 | `step(random)` | Makes one playout. To pause, stop calling it. |
 | `is_finished()`, `playouts` | Say how far it has got. |
 | `best()`, `leaders()` | Return the best sequence so far, and the best few different ones. |
-| `weights()` | Returns the weights that the next playout would use, which at the end are the top level's. A move's chance is in proportion to e^(weight + strength × hint). |
+| `weights()` | Returns the weights that the next playout would use, which at the end are the top level's. It makes a new Map, so keep that if you look up many keys. A move's chance is in proportion to e^(weight + strength × hint). |
 | `rollout.replay(problem, moves)` | Returns the score of any moves, or fails if one is illegal or they stop early. |
+
+**Making a search from weights, and each call of `weights()`, take time in proportion to the number of
+weights.** Starting weights that play never reaches don't slow the playouts or change any sequence,
+and they come back as you gave them. So a table for a whole map is fine.
 
 `random` returns a number that's at least 0 and less than 1, and anything else panics. If a playout
 scores NaN, or a tuple that holds one, `run` and `step` fail with `ScoreIsNan`, and that playout
@@ -296,6 +300,8 @@ not end. That's a playout's, which ends only if your problem's play does.
 - That a move that's left off the shortlist, or is alone on it, teaches nothing.
 - That a starting sequence teaches what it would if it had been played, apart from its moves that are
   off the shortlist, and that lower levels begin with no leaders.
+- That starting weights which play never reaches change no sequence, come back as they were given, and
+  don't slow the playouts.
 - That a search only returns sequences that it played or was given.
 - Which sequence a `SequenceError` names, and why.
 - That with `:all_leaders`, a leader's rank doesn't change what's learned from it.
@@ -305,7 +311,7 @@ not end. That's a playout's, which ends only if your problem's play does.
 
 tests/model.tests compares the search, playout by playout, with a plain recursive version.
 test/large.stet runs searches of 100,000 moves, options, levels or starting sequences, and one of a
-million playouts.
+million playouts. test/unreached_weights.stet runs some from 4,000,000 starting weights.
 test/user.sh adds the package to a new program, and runs the three examples above.
 test/user_claims.sh adds it to one that has a claim of its own, and proves that. Neither releases its
 program.

@@ -1,4 +1,5 @@
 import ./playout { play_out }
+import ./policy { Weights }
 import ./tests/puzzles { Lottery }
 
 type Ticket = Int where 0 <= it < 8
@@ -8,7 +9,7 @@ const lottery = Lottery { prizes: [0.0, 1.0, 2.0, 3.0, 0.0, 1.0, 2.0, 3.0] }
 fn leaders_after(capacity: Count, tickets: [Ticket]) -> Leaders<Lottery> {
   var leaders = Leaders<Lottery>.new(capacity)
   for ticket in tickets {
-    leaders.offer(play_out(lottery, Map(), () => F64(ticket) / 8.0))
+    leaders.offer(play_out(lottery, Weights(), () => F64(ticket) / 8.0))
   }
 
   leaders

@@ -1,6 +1,6 @@
 // Plays one sequence from the start to the end, at random or by moves that are given.
 
-import ./policy { Chooser, Count, Fraction, Hint, HintStrength, Trail }
+import ./policy { Chooser, Count, Fraction, Hint, HintStrength, Trail, Weights }
 import ./problem { Problem, earns, is_complete, is_legal, state_after }
 import ./shortlist { count_ahead, shortlisted }
 
@@ -23,7 +23,7 @@ ScoreIsNan is Shown {
 
 pub fn play_out<P: Problem>(
   problem: P,
-  weights: Map<P.Key, F64>,
+  weights: Weights<P.Key>,
   random: fn() -> Fraction,
   strength: HintStrength = 1.0,
   shortlist: Count? = none,
@@ -60,7 +60,7 @@ fn choose_move<P: Problem>(
   state: P.State,
   legal: [P.Move],
   edit chooser: Chooser<P.Key>,
-  weights: Map<P.Key, F64>,
+  weights: Weights<P.Key>,
   random: fn() -> Fraction,
   strength: HintStrength,
   shortlist: Count?,

@@ -1,29 +1,29 @@
 import random
-import ./policy { Count, Trail }
+import ./policy { Count, Trail, Weights }
 import ./problem { replay }
 import ./tests/puzzles { Knapsack, Lottery, Menu, picnic }
 
 test "a playout replays to its score" (knapsack: Knapsack, seed: u32) {
   var rng = random.new(seed)
-  sequence = play_out(knapsack, Map(), () => rng.float()).sequence
+  sequence = play_out(knapsack, Weights(), () => rng.float()).sequence
   expect replay(knapsack, sequence.moves) == sequence.score
 }
 
 test "the random numbers decide the moves" {
-  expect play_out(picnic(), Map(), () => 0.0).sequence.moves == [0, 1, 5]
-  expect play_out(picnic(), Map(), () => 0.99).sequence.moves == [5, 4, 3]
+  expect play_out(picnic(), Weights(), () => 0.0).sequence.moves == [0, 1, 5]
+  expect play_out(picnic(), Weights(), () => 0.99).sequence.moves == [5, 4, 3]
 }
 
 test "a heavy key is played whenever it can be" {
   // Only item 2 has the key 0, and only item 1 has the key 3.
-  weights = Map.of_pairs([(0, 200.0), (3, 100.0)])
+  weights = Weights(Map.of_pairs([(0, 200.0), (3, 100.0)]))
   expect play_out(picnic(), weights, () => each(0.01, 0.99)).sequence.moves[..2] == [2, 1]
 }
 
 test "a score may be infinite, but not NaN" {
   lottery = Lottery { prizes: [-F64.infinity(), 0.0 / 0.0] }
-  expect play_out(lottery, Map(), () => 0.0).sequence.score == -F64.infinity()
-  expect play_out(lottery, Map(), () => 0.5) fails ScoreIsNan {}
+  expect play_out(lottery, Weights(), () => 0.0).sequence.score == -F64.infinity()
+  expect play_out(lottery, Weights(), () => 0.5) fails ScoreIsNan {}
 }
 
 type Few = Int where 1 <= it <= 3
@@ -34,7 +34,7 @@ test "retracing a playout's sequence gives the same playout" (
   seed: u32,
 ) {
   var rng = random.new(seed)
-  played = play_out(knapsack, Map(), () => rng.float(), shortlist: shortlist)
+  played = play_out(knapsack, Weights(), () => rng.float(), shortlist: shortlist)
   retraced = retrace(knapsack, played.sequence, shortlist)
   expect retraced.sequence == played.sequence and retraced.trail == played.trail
 }

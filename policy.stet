@@ -24,6 +24,31 @@ pub fn share_of(rate: LearningRate, shares: Size) -> LearningRate {
   rate / F64(shares)
 }
 
+// Copies share the starting weights, since there may be millions that play never reaches.
+pub type Weights<K: Key + Copy + Owned> {
+  starting: Frozen<Map<K, F64>>,
+  // The keys that a nudge has touched. Their weights take the place of any starting ones.
+  learned: Map<K, F64>,
+}
+
+pub fn Weights.new(take starting: Map<K, F64> = Map()) -> Weights<K> {
+  Weights { starting: Frozen.of(starting), learned: Map() }
+}
+
+pub fn Weights.of(self, key: K) -> F64 { @learned.get(key) else @starting.get(key) else 0.0 }
+
+// Returns the starting keys in their order, and then the others.
+pub fn Weights.to_map(self) -> Map<K, F64> {
+  claim every key: K { identical(result.get(key) else 0.0, @of(key)) }
+  claim if @learned.is_empty() { identical(result, @starting.value) }
+
+  if @learned.is_empty() { return @starting.value }
+  if @starting.is_empty() { return @learned }
+  var all = copy @starting.value
+  for key, weight in @learned { all[key] = weight }
+  all
+}
+
 // The choices that were made in some play, so that learning from it needn't play it again.
 pub type Trail<K: Key + Copy + Owned> {
   keys: List<K> = [],
@@ -76,7 +101,7 @@ pub inline fn Chooser.choose<K: Key + Copy + Owned, T>(
   options: [T],
   key_of: fn(T) -> K,
   hint_of: fn(T) -> Hint,
-  weights: Map<K, F64>,
+  weights: Weights<K>,
   strength: HintStrength,
   random: fn() -> Fraction,
 ) -> Size {
@@ -96,7 +121,7 @@ pub inline fn Chooser.choose<K: Key + Copy + Owned, T>(
     }
 
     key = key_of(option)
-    @odds.push(weights.get(key) else 0.0)
+    @odds.push(weights.of(key))
     @trail.keys.push(key)
   }
 
@@ -122,7 +147,7 @@ pub fn Chooser.into_trail(take self) -> Trail<K> { @trail }
 // then falls by more than `max_fall`, or else a key that they kept passing over would be lost to
 // the search.
 pub fn nudge<K: Key + Copy + Owned>(
-  edit weights: Map<K, F64>,
+  edit weights: Weights<K>,
   trail: Trail<K>,
   rate: LearningRate,
   max_fall: LearningRate,
@@ -131,18 +156,21 @@ pub fn nudge<K: Key + Copy + Owned>(
 ) {
   require sequences >= 1
 
-  positions = trail.keys.map(key => weights.position_or_insert(key, 0.0))
+  edit learned = weights.learned
+  positions = trail.keys.map(key => {
+    learned.position(key) else learned.position_or_insert(key, weights.starting.get(key) else 0.0)
+  })
 
   // A key may come up in several choices, so all of the old weights are read before any changes.
-  before = positions.map(position => weights.value_at(position))
+  before = positions.map(position => learned.value_at(position))
 
   // For now the map holds a sum for each key, which saves looking it up in a second one. The first
   // is of its plays. Reading that sets it back to 0, so a key is only listed once.
-  for position in positions { weights.value_at(position) = 0.0 }
-  for choice in trail.choices { weights.value_at(positions[choice.chosen]) += 1.0 }
+  for position in positions { learned.value_at(position) = 0.0 }
+  for choice in trail.choices { learned.value_at(positions[choice.chosen]) += 1.0 }
   var repeated = List<(Size, F64)>()
   for choice in trail.choices {
-    plays = replace(edit weights.value_at(positions[choice.chosen]), 0.0)
+    plays = replace(edit learned.value_at(positions[choice.chosen]), 0.0)
     if plays > F64(sequences) { repeated.push((choice.chosen, plays / F64(sequences))) }
   }
 
@@ -158,20 +186,20 @@ pub fn nudge<K: Key + Copy + Owned>(
     for at in choice.from..choice.to {
       if positions[at] == chosen { continue }
       share = odds[at] * share_per_odds
-      weights.value_at(positions[at]) -= share
-      weights.value_at(chosen) += share
+      learned.value_at(positions[at]) -= share
+      learned.value_at(chosen) += share
     }
   }
 
-  for (at, mean_plays) in repeated { weights.value_at(positions[at]) /= mean_plays }
+  for (at, mean_plays) in repeated { learned.value_at(positions[at]) /= mean_plays }
   if not repeated.is_empty() {
     for position in positions {
-      if weights.value_at(position) < -max_fall { weights.value_at(position) = -max_fall }
+      if learned.value_at(position) < -max_fall { learned.value_at(position) = -max_fall }
     }
   }
 
-  after = List.filled_by(positions.size, at => before[at] + weights.value_at(positions[at]))
-  for at, position in positions { weights.value_at(position) = after[at] }
+  after = List.filled_by(positions.size, at => before[at] + learned.value_at(positions[at]))
+  for at, position in positions { learned.value_at(position) = after[at] }
 }
 
 // Replaces each option's weight with how far its weight + strength * hint is from the favorite's.

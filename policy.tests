@@ -7,7 +7,7 @@ fn choice_among(weights: [F64], fraction: Fraction) -> Size {
     keys,
     key => key,
     _ => 0.0,
-    Map.of(keys, key => (key, weights[key])),
+    Weights(Map.of(keys, key => (key, weights[key]))),
     1.0,
     () => fraction,
   )
@@ -31,9 +31,9 @@ fn nudged(
   rate: LearningRate,
   sequences: Count = 1,
 ) -> Map<Char, F64> {
-  var next = copy weights
+  var next = Weights(weights)
   nudge(edit next, trail, share_of(rate, sequences), max_fall: rate, sequences: sequences)
-  next
+  next.to_map()
 }
 
 test "an option's chance is in proportion to e^weight, however heavy they all are" {
@@ -51,7 +51,7 @@ test "an option with no chance is never taken, even at the ends of the range" {
 }
 
 test "a key that has no entry weighs 0" {
-  weights = Map.of_pairs([('a', 0.0)])
+  weights = Weights(Map.of_pairs([('a', 0.0)]))
   var chooser = Chooser<Char>.new()
   expect chooser.choose(['a', 'b'], key => key, _ => 0.0, weights, 1.0, () => 0.499) == 0
   expect chooser.choose(['a', 'b'], key => key, _ => 0.0, weights, 1.0, () => 0.5) == 1
@@ -59,16 +59,16 @@ test "a key that has no entry weighs 0" {
 
 test "the trail has each choice that wasn't forced" {
   var chooser = Chooser<Char>.new()
-  _ = chooser.choose(['a', 'b'], key => key, _ => 0.0, Map(), 1.0, () => 0.9)
+  _ = chooser.choose(['a', 'b'], key => key, _ => 0.0, Weights(), 1.0, () => 0.9)
   _ = chooser.choose(
     ['c'],
     key => key,
     _ => 0.0,
-    Map(),
+    Weights(),
     1.0,
     () => panic("a forced move needs no random number"),
   )
-  _ = chooser.choose(['d', 'a', 'e'], key => key, _ => 0.0, Map(), 1.0, () => 0.5)
+  _ = chooser.choose(['d', 'a', 'e'], key => key, _ => 0.0, Weights(), 1.0, () => 0.5)
   expect chooser.into_trail() == trail_of([(['a', 'b'], 1), (['d', 'a', 'e'], 1)])
 }
 

@@ -151,11 +151,11 @@ pub fn run_on_one_number(edit search: Search<Unruly>, number: Fraction) {
 pub fn step_once(edit search: Search<Unruly>, edit numbers: List<Fraction>) {
   claim playout.play_out.calls.size == if (old search).is_finished() { 0 } else { 1 }
   claim before Chooser<Int>.choose<F64>(_, _, _, _, weights, _, _) {
-    identical(weights, (old search).weights())
+    identical(weights.to_map(), (old search).weights())
   }
 
   claim before Chooser<Int>.choose<Int>(_, _, _, _, weights, _, _) {
-    identical(weights, (old search).weights())
+    identical(weights.to_map(), (old search).weights())
   }
 
   search.step(() => numbers.pop() else 0.0)

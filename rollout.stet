@@ -13,7 +13,7 @@ part proofs/counting
 
 import ./leaders { Leaders }
 import ./playout as playouts
-import ./policy { Trail }
+import ./policy { Trail, Weights }
 import ./problem as problems
 
 // Your problem: its start, legal moves, keys, final score and any hints. README.md lists them.
@@ -104,13 +104,13 @@ pub type Search<P: Problem> {
   // Nor is a starting sequence, unless the top level has such leaders.
   claim every sequence in @given { @levels[0].leaders.accounts_for(sequence) }
 
-type Level<P: Problem> { weights: Map<P.Key, F64>, leaders: Leaders<P>, rounds_left: Int }
+type Level<P: Problem> { weights: Weights<P.Key>, leaders: Leaders<P>, rounds_left: Int }
   where rounds_left >= 0, rounds_left > 0 or not leaders.ranked.is_empty()
 
 pub fn Search.new(take problem: P, settings: Settings = Settings {}) -> Search<P> {
   claim result.settings == settings and result.playouts == 0 and result.weights().is_empty()
 
-  Search { problem, settings, levels: [Level<P>.new(Map(), settings)] }
+  Search { problem, settings, levels: [Level<P>.new(Weights(), settings)] }
 }
 
 // Starts from weights that an earlier search learned, or that favor the moves you expect to be
@@ -128,7 +128,7 @@ pub fn Search.from_weights(
   }
 
   if weights.any((_, weight) => not weight.is_finite()) { fail WeightIsNotFinite {} }
-  Search { problem, settings, levels: [Level<P>.new(weights, settings)] }
+  Search { problem, settings, levels: [Level<P>.new(Weights(weights), settings)] }
 }
 
 // Starts with these sequences as the top level's leaders, such as an earlier search's. Each has to
@@ -222,8 +222,9 @@ pub fn Search.step(edit self, random: fn() -> Fraction) fails ScoreIsNan {
   claim if succeeds and not (old self).is_finished() { @only_learned_at_the_bottom(old self) }
 
   if @is_finished() { return }
+  weights = @levels[@levels.size - 1].weights
   @record(
-    playouts.play_out(@problem, @weights(), random, @settings.hint_strength, @settings.shortlist)
+    playouts.play_out(@problem, weights, random, @settings.hint_strength, @settings.shortlist)
   )
 }
 
@@ -267,7 +268,7 @@ fn Search.record(edit self, take playout: playouts.Playout<P>) {
     invariant @playouts
       == playouts_behind(@levels, @settings) + playouts_per_round(@settings, @levels.size)
     invariant every at in old @levels.size..@levels.size {
-      identical(@levels[at].weights, (old self).weights())
+      identical(@levels[at].weights, old @levels[@levels.size - 1].weights)
     }
 
     invariant every at, level in old @levels {
@@ -369,10 +370,10 @@ pub fn Search.leaders(self) -> List<Sequence<P>> {
 }
 
 // Returns the weights that the next playout would use, which at the end are the top level's. A key
-// that has no entry weighs 0.
-pub fn Search.weights(self) -> read Map<P.Key, F64> { @levels[@levels.size - 1].weights }
+// that has no entry weighs 0. It's a copy, which takes time in proportion to their number.
+pub fn Search.weights(self) -> Map<P.Key, F64> { @levels[@levels.size - 1].weights.to_map() }
 
-fn Level.new(take weights: Map<P.Key, F64>, settings: Settings) -> Level<P> {
+fn Level.new(take weights: Weights<P.Key>, settings: Settings) -> Level<P> {
   Level { weights, leaders: Leaders.new(settings.leaders), rounds_left: settings.rounds }
 }
 
@@ -385,7 +386,7 @@ fn Level.end_round(edit self, take found: Leaders<P>, settings: Settings) {
   @rounds_left -= 1
 }
 
-fn learn<P: Problem>(edit weights: Map<P.Key, F64>, from: Leaders<P>, settings: Settings) {
+fn learn<P: Problem>(edit weights: Weights<P.Key>, from: Leaders<P>, settings: Settings) {
   require not from.ranked.is_empty()
   claim is_learned(weights, old weights, from, settings)
 
@@ -456,8 +457,8 @@ spec fn Search.only_learned_at_the_bottom(self, earlier: Search<P>) -> Bool {
 // Whether the weights are those that a level had, after learning from its leaders. The best leader
 // gets the whole rate, or else each of them gets an equal share.
 spec fn is_learned<P: Problem>(
-  weights: Map<P.Key, F64>,
-  had: Map<P.Key, F64>,
+  weights: Weights<P.Key>,
+  had: Weights<P.Key>,
   from: Leaders<P>,
   settings: Settings,
 ) -> Bool {
@@ -485,12 +486,12 @@ fn trail_of_all<P: Problem>(examples: [playouts.Playout<P>]) -> Trail<P.Key> {
 
 // A claim can't make a call that edits its argument, so it calls this.
 fn nudged<K: Key + Copy + Owned>(
-  weights: Map<K, F64>,
+  weights: Weights<K>,
   trail: Trail<K>,
   share: LearningRate,
   settings: Settings,
   sequences: Size,
-) -> Map<K, F64> {
+) -> Weights<K> {
   require sequences >= 1
 
   var next = copy weights

@@ -4,11 +4,11 @@ import ./tests/puzzles { Knapsack, Menu, picnic }
 test "a level's weights stand still until the level below it has ended" {
   var search = Search(picnic(), Settings { levels: 3, rounds: 4 }), rng = random.new(1)
   for made in 1..=64 {
-    before = search.levels.map(level => level.weights)
+    before = search.levels.map(level => level.weights.to_map())
     search.step(() => rng.float())
-    expect (search.levels[0].weights == before[0]) == (made % 16 != 0)
+    expect (search.levels[0].weights.to_map() == before[0]) == (made % 16 != 0)
     if before.size > 1 and search.levels.size > 1 {
-      expect (search.levels[1].weights == before[1]) == (made % 4 != 0)
+      expect (search.levels[1].weights.to_map() == before[1]) == (made % 4 != 0)
     }
   }
 }
@@ -76,13 +76,13 @@ test "at any level and rate, a round that repeats a key lowers no weight by more
 
 // Makes a playout, and returns the change to each weight of each level.
 fn changes_in_step<P: Problem>(edit search: Search<P>, edit rng: random.Rng) -> List<F64> {
-  before = search.levels.map(level => level.weights)
+  before = search.levels.map(level => level.weights.to_map())
   search.step(() => rng.float())
   var changes = List<F64>()
   for at, level in search.levels {
     // A level that has just begun had the weights of the one above.
     had = before[min(at, before.size - 1)]
-    for key, weight in level.weights { changes.push(weight - (had.get(key) else 0.0)) }
+    for key, weight in level.weights.to_map() { changes.push(weight - (had.get(key) else 0.0)) }
   }
 
   changes
