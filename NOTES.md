@@ -1,9 +1,7 @@
 # Notes
 
 ## Open questions about the spec
-- What should happen to a starting sequence that's illegal, stops early, or doesn't replay to exactly
-  its score? The ticket doesn't say. For now the search refuses to start, and names the first such
-  sequence. Keeping it would break rule 1, and dropping or rescoring it could break rule 11.
+None.
 
 ## Rules that must always hold
 1. Every sequence that I get back is legal, plays to the end, and replays to exactly its score.

@@ -225,6 +225,12 @@ To carry over what the first one learned as well, add `weights: first.weights()`
   `SequenceError`, which has the index of the first that doesn't. It's `:does_not_replay(index, why)`
   if a move is illegal or they stop early, and `:wrong_score(index)` for any other score, or a NaN.
   So take a score from `replay` if you've added it up another way, or have changed the problem.
+- **A starting move is played as given.** It's legal if it equals a legal move by your `==`, and it
+  isn't swapped for that one. So if your moves hold an id and a price, and your `equals` compares only
+  ids, an old sequence keeps a price that's no longer on offer, and the search can return it with no
+  warning. To avoid that, have `==` compare everything that affects play or the score, so that such a
+  sequence is refused. Or keep just the id in a move, look its price up in the problem, and take each
+  old sequence's new score from `replay`.
 - They become the top level's leaders, and show at once in `best` and `leaders`. Lower levels begin
   with none. Those with the same moves count once, and only the best `leaders` of them are kept. Of
   two that tie, the one that you listed first ranks first, and a playout ranks ahead of both.

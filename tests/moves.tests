@@ -1,4 +1,5 @@
 // Moves whose == doesn't tell the whole story.
+import random
 import rollout { Problem, Search, Sequence, SequenceError, Settings, replay }
 import sim
 import tasks
@@ -44,6 +45,60 @@ test "a starting move that only equals a legal one keeps its own score, and teac
   var search = Search.from_sequences(problem, [start], Settings { levels: 1, rounds: 1 })
   expect search.run(() => 0.9) == start and search.leaders().size == 1
   expect search.weights() == Map.of_pairs([((1.0).bits(), -0.5), ((-0.0).bits(), 0.5)])
+}
+
+// One choice among offers, where the cheapest is best.
+trait Priced: Equal + Copy + Owned { id_and_price(self) -> (Int, Int) uses nothing }
+
+data Shop<T: Priced> { offers: List<T> }
+
+Shop<T: Priced> is Problem {
+  fn start(self) -> Int? { none }
+
+  fn legal_moves(self, paid: Int?) -> List<T> {
+    if paid is none { @offers } else { [] }
+  }
+
+  fn play(self, edit paid: Int?, offer: T) { paid = offer.id_and_price().1 }
+  fn key(self, _paid: Int?, offer: T) -> Int { offer.id_and_price().0 }
+  fn score(self, paid: Int?) -> Int { -(paid else panic("play hasn't ended")) }
+}
+
+data Offer { id: Int, price: Int }
+type OfferById { id: Int, price: Int }
+
+Offer is Priced {
+  fn id_and_price(self) -> (Int, Int) { (@id, @price) }
+}
+
+OfferById is Priced {
+  fn id_and_price(self) -> (Int, Int) { (@id, @price) }
+}
+
+OfferById is Equal {
+  fn equals(self, other: OfferById) -> Bool { @id == other.id }
+}
+
+// Searches prices of 10 and 20, and starts a search of 50 and 30 from those leaders.
+fn best_after_prices_rise<T: Priced>(offer: fn(Int, Int) -> T) -> Sequence<Shop<T>> {
+  var first = Search(Shop { offers: [offer(0, 10), offer(1, 20)] }), rng = random.new(1)
+  _ = first.run(() => rng.float())
+  var second = Search.from_sequences(Shop { offers: [offer(0, 50), offer(1, 30)] }, first.leaders())
+  second.run(() => rng.float())
+}
+
+test "an old price is refused if equality compares prices" {
+  _ = best_after_prices_rise((id, price) => Offer { id, price }) catch SequenceError(e) {
+    expect e == :does_not_replay(0, :illegal_move(0))
+    return
+  }
+
+  panic("it was accepted")
+}
+
+test "a starting move is played as given, so it keeps its old price if equality ignores that" {
+  best = best_after_prices_rise((id, price) => OfferById { id, price })
+  expect best.score == -10 and best.moves[0].price == 10
 }
 
 // One forced move, which has no effect on the score.
