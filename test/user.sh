@@ -1,6 +1,6 @@
 #!/bin/sh
-# Adds the package to a new program, as a user would, and runs README.md's examples there. The
-# package's own proofs can pass with a guard or a claim that a user's build would report or refuse.
+# Adds the package to a new program, as a user would, and releases README.md's examples there. The
+# package's own proofs can pass with a guard or a claim that a user's release would refuse.
 set -eu
 
 package=$PWD
@@ -24,13 +24,14 @@ case $report in
   *) echo "that isn't what README.md says is reported"; exit 1 ;;
 esac
 
-# Checks that the program is proved, and prints this. It has no claims, so it shouldn't have to prove
-# the package's, which is slow and can fail for a user's types.
+# Checks that the program is released, and prints this. It has no claims, so it shouldn't have to
+# prove the package's, which is slow and can fail for a user's types.
 expect_printed() {
   verdict=$(stet prove 2>&1) || { echo "$verdict"; exit 1; }
   echo "$verdict"
   if echo "$verdict" | grep -q '^Proved'; then echo "it had to prove the package's claims"; exit 1; fi
-  printed=$(stet run src/main.stet)
+  stet release
+  printed=$(out/main)
   echo "$printed"
   [ "$printed" = "$1" ]
 }
@@ -40,3 +41,9 @@ use_example 2
 expect_printed '110 blocks'
 use_example 3
 expect_printed '5 right, and then 8'
+
+use_example 1
+sed 's/Search(\(Van {[^}]*}\), /Search.from_sequences(\1, [], /' src/main.stet > van
+grep -q from_sequences van
+mv van src/main.stet
+expect_printed '[0, 2] is worth 46'
