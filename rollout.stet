@@ -127,8 +127,7 @@ pub fn Search.from_weights(
       and identical(result.weights(), old weights)
   }
 
-  if weights.any((_, weight) => not weight.is_finite()) { fail WeightIsNotFinite {} }
-  Search { problem, settings, levels: [Level<P>.new(Weights(weights), settings)] }
+  Search { problem, settings, levels: [Level<P>.new(starting_weights(weights), settings)] }
 }
 
 // Starts with these sequences as the top level's leaders, such as an earlier search's. Each has to
@@ -169,10 +168,18 @@ pub fn Search.from_sequences(
     top.offer(playouts.retrace(problem, sequence, settings.shortlist))
   }
 
-  var search = Search.from_weights(problem, weights, settings)
-  search.levels[0].leaders = top
-  search.given = proof_only(sequences)
-  search
+  level = Level<P> {
+    weights: starting_weights(weights),
+    leaders: top,
+    rounds_left: settings.rounds,
+  }
+
+  Search { problem, settings, levels: [level], given: proof_only(sequences) }
+}
+
+fn starting_weights<K: Key + Copy + Owned>(take weights: Map<K, F64>) -> Weights<K> {
+  if weights.any((_, weight) => not weight.is_finite()) { fail WeightIsNotFinite {} }
+  Weights(weights)
 }
 
 // Makes all of the remaining playouts, and returns the best sequence.
