@@ -65,4 +65,33 @@ fn main() {
 END
 
 stet add "$package" local/rollout
-stet prove
+stet release
+
+cat > src/main.stet <<'END'
+import local/rollout { Problem, Search }
+
+data Pick { offers: List<Map<Int, Int>> }
+
+Pick is Problem {
+  fn start(self) -> Int? { none }
+  fn legal_moves(self, size: Int?) -> List<Map<Int, Int>> { if size is none { @offers } else { [] } }
+  fn play(self, edit size: Int?, offer: Map<Int, Int>) { size = offer.size }
+  fn key(self, _size: Int?, offer: Map<Int, Int>) -> Int { offer.size }
+  fn score(self, size: Int?) -> List<F64> { [F64(size else 0)] }
+}
+
+fn doubled(n: u8) -> Int {
+  claim result >= n
+
+  Int(n) * 2
+}
+
+fn main() {
+  Console.print("{doubled(2)}")
+  var search = Search(Pick { offers: [Map.of_pairs([(1, 1)])] })
+  Console.print("{search.run(() => 0.5).score}")
+}
+END
+
+stet release
+[ "$(out/main)" = "$(printf '4\n[1]')" ]
