@@ -278,11 +278,16 @@ proved.stet, whose rules can be anything so long as play ends, whose moves are f
 scores are pairs of floats. Most are also checked for the demo's tour, and for a problem whose moves
 are Sets and whose scores are lists.
 
-**If your program has claims of its own, or calls `from_sequences`, `stet release` proves some of them
-again for your types, and fails if it can't.** At present it has failed for every program that we've
-tried that calls `from_sequences`, including the example above, though they build and run. It also
-fails for a program with claims whose moves are Maps and whose scores are lists of floats. See
-REVIEWS.md.
+### If your program has claims
+Claims that have nothing to do with the search don't affect your release, whatever your types. But
+**a claim on a function that uses a search or `replay` may have `stet release` prove the package's
+claims again for your types, and it fails if it can't.** That can take a minute, and goes through for
+the types that we've tried. If it fails for yours, make your claim a `tested claim`, or move it to a
+function that's just handed the search's answer, and checks it.
+
+Most of the claims on a search begin `if is_valid()`. That's proved of every new search, and `step` and
+`run` keep it so. If a function of yours is passed a search and needs those claims, give it
+`proved require search.is_valid()`.
 
 ## What's checked as it runs
 A search panics if `random` or `move_hint` returns a number that's out of range, if it picks a move
@@ -318,6 +323,7 @@ not end. That's a playout's, which ends only if your problem's play does.
 tests/model.tests compares the search, playout by playout, with a plain recursive version.
 test/large.stet runs searches of 100,000 moves, options, levels or starting sequences, and one of a
 million playouts. test/unreached_weights.stet runs some from 4,000,000 starting weights.
-test/user.sh adds the package to a new program, and runs the three examples above.
-test/user_claims.sh adds it to one that has a claim of its own, and proves that. Neither releases its
-program.
+test/user.sh adds the package to a new program, and releases the three examples above.
+test/user_claims.sh releases programs that have claims of their own, with moves and scores of many
+types. test/guards.sh checks that none of the package's guards would have a release prove its claims
+for your types.

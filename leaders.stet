@@ -9,32 +9,34 @@ import ./problem { Problem, earns }
 // They're ranked best first. Of two that tie, the one that was offered later comes first, which
 // lets a search drift among sequences that score the same.
 pub type Leaders<P: Problem> { pub readonly capacity: Count, pub readonly ranked: List<Playout<P>> }
-  claim @ranked.size <= @capacity
-  claim every j in 0..@ranked.size {
-    every i in 0..j {
-      @ranked[i].sequence.score >= @ranked[j].sequence.score
-        and @ranked[i].sequence.moves != @ranked[j].sequence.moves
-    }
-  }
 
 pub fn Leaders.new(capacity: Count) -> Leaders<P> { Leaders { capacity, ranked: [] } }
 
 pub fn Leaders.offer(edit self, take playout: Playout<P>) {
-  claim not @ranked.is_empty()
-  claim @reaches(old playout.sequence.score) and @is_no_worse_than(old self)
+  spec is_sound = (old self).is_valid() and (old playout).sequence.is_comparable()
+
+  claim not @ranked.is_empty() and @capacity == old @capacity
   claim every leader in @ranked { identical(leader, old playout) or (old self).holds(leader) }
-  claim @capacity == old @capacity
-  claim @accounts_for(old playout.sequence)
-  claim every sequence: Sequence<P> {
-    if (old self).accounts_for(sequence) { @accounts_for(sequence) }
+  claim if is_sound { @is_valid() }
+  claim if is_sound {
+    @reaches(old playout.sequence.score) and @is_no_worse_than(old self)
+  }
+
+  claim if is_sound { @accounts_for(old playout.sequence) }
+  claim if is_sound {
+    every sequence: Sequence<P> {
+      if (old self).accounts_for(sequence) { @accounts_for(sequence) }
+    }
   }
 
   // A tie goes to the newcomer.
-  claim if (old self).ranked.first() is some(first)
-      and first.sequence.score > old playout.sequence.score {
-    identical(@ranked[0], first)
-  } else {
-    identical(@ranked[0], old playout)
+  claim if is_sound {
+    if (old self).ranked.first() is some(first)
+        and first.sequence.score > old playout.sequence.score {
+      identical(@ranked[0], first)
+    } else {
+      identical(@ranked[0], old playout)
+    }
   }
 
   proof scores_are_in_order<P>()
@@ -53,31 +55,54 @@ pub fn Leaders.offer(edit self, take playout: Playout<P>) {
 
 // Takes in leaders that were found later than these.
 pub fn Leaders.merge(edit self, take later: Leaders<P>) {
-  claim (old later).ranked.is_empty() or not @ranked.is_empty()
-  claim @is_no_worse_than(old self) and @is_no_worse_than(old later)
+  spec is_sound = (old self).is_valid() and (old later).is_valid()
+
+  claim @ranked.is_empty() == ((old self).ranked.is_empty() and (old later).ranked.is_empty())
   claim every leader in @ranked { (old self).holds(leader) or (old later).holds(leader) }
   claim @capacity == old @capacity
-  claim every sequence: Sequence<P> {
-    if (old self).accounts_for(sequence) { @accounts_for(sequence) }
+  claim if is_sound { @is_valid() }
+  claim if is_sound { @is_no_worse_than(old self) and @is_no_worse_than(old later) }
+  claim if is_sound {
+    every sequence: Sequence<P> {
+      if (old self).accounts_for(sequence) { @accounts_for(sequence) }
+    }
   }
 
-  claim every leader in (old later).ranked { @accounts_for(leader.sequence) }
-  claim if (old later).capacity == @capacity {
+  claim if is_sound {
+    every leader in (old later).ranked { @accounts_for(leader.sequence) }
+  }
+
+  claim if is_sound and (old later).capacity == @capacity {
     every sequence: Sequence<P> {
       if (old later).accounts_for(sequence) { @accounts_for(sequence) }
     }
   }
 
+  // Our own problems can do without this, but a user's whose scores are nested lists can't.
+  proof scores_are_in_order<P>()
+
   // The worst goes first, so that those which tie keep their order.
   var waiting = take later.ranked
   while waiting.pop() is some(playout) { @offer(playout) }
   prove every sequence: Sequence<P> {
-    if (old later).capacity == @capacity and (old later).accounts_for(sequence) {
+    if is_sound and (old later).capacity == @capacity and (old later).accounts_for(sequence) {
       @accounts_for(sequence)
     }
   } by {
     accounting_carries_over(old later, self, sequence)
   }
+}
+
+// Whether they have different moves, come best first, and fit.
+pub spec fn Leaders.is_valid(self) -> Bool {
+  @ranked.size <= @capacity
+    and (every leader in @ranked { leader.sequence.is_comparable() })
+    and every j in 0..@ranked.size {
+      every i in 0..j {
+        @ranked[i].sequence.score >= @ranked[j].sequence.score
+          and @ranked[i].sequence.moves != @ranked[j].sequence.moves
+      }
+    }
 }
 
 // Whether there's a leader, and it scores at least this much.

@@ -11,8 +11,9 @@ pub type Playout<P: Problem> {
   pub readonly sequence: Sequence<P>,
   pub readonly trail: Trail<P.Key>,
 }
-  // Neither part holds a NaN, so it can be ranked and told from others.
-  claim @sequence.score == @sequence.score and @sequence.moves == @sequence.moves
+
+// Whether neither part holds a NaN, so that it can be ranked and told from others.
+pub spec fn Sequence.is_comparable(self) -> Bool { @score == @score and @moves == @moves }
 
 // A NaN is neither better nor worse than any other score, so a leader that had one would stay.
 pub data ScoreIsNan {}
@@ -28,6 +29,7 @@ pub fn play_out<P: Problem>(
   strength: HintStrength = 1.0,
   shortlist: Count? = none,
 ) -> Playout<P> fails ScoreIsNan {
+  claim if succeeds { result.sequence.is_comparable() }
   claim if succeeds { earns(problem, result.sequence.moves, result.sequence.score) }
   claim if succeeds {
     keeps_to_shortlist(problem, result.sequence.moves, shortlist)
@@ -95,17 +97,13 @@ fn choose_move<P: Problem>(
 
 // Follows a sequence that was found some other way, so that it can be ranked and learned from just
 // as if it had been played.
-//
-// If this were `pub`, its `proved require` would have every user's build prove the package's
-// claims.
-internal fn retrace<P: Problem>(
-  problem: P,
-  sequence: Sequence<P>,
-  shortlist: Count?,
-) -> Playout<P> {
-  proved require earns(problem, sequence.moves, sequence.score)
-  claim identical(result.sequence.moves, sequence.moves) and result.sequence.score == sequence.score
-  claim earns(problem, result.sequence.moves, result.sequence.score)
+pub fn retrace<P: Problem>(problem: P, sequence: Sequence<P>, shortlist: Count?) -> Playout<P> {
+  claim if earns(problem, sequence.moves, sequence.score) {
+    identical(result.sequence.moves, sequence.moves)
+      and result.sequence.score == sequence.score
+      and result.sequence.is_comparable()
+      and earns(problem, result.sequence.moves, result.sequence.score)
+  }
 
   moves = sequence.moves
   if moves != moves { move_is_not_itself() }

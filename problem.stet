@@ -1,5 +1,7 @@
 // What a user supplies, and what it means for a sequence of moves to solve it.
 
+part proofs/replaying
+
 import ./policy { Hint }
 
 // A one-player problem that's scored after its last move. The value holds what never changes, such
@@ -62,6 +64,8 @@ pub fn replay<P: Problem>(problem: P, moves: [P.Move]) -> P.Score fails ReplayEr
     invariant identical(state, state_after(problem, moves[..index]))
       and is_legal(problem, moves[..index])
 
+    // Our own problems can do without this, but README.md's van can't.
+    proof legal_moves_begin_legally(problem, moves, index + 1)
     if not problem.legal_moves(state).has(move) { fail :illegal_move(index) }
     problem.play(edit state, move)
   }

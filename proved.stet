@@ -59,7 +59,7 @@ pub fn use_everything(
   search.leaders()
 }
 
-// A user's release may prove the claims again for its own types, and fails if it can't. They're
+// A user whose claims rest on the package's has to prove those again for their own types. They're
 // hardest to prove where moves and scores are collections, so this problem has those.
 pub data Bundles { moves: Map<Size, List<Set<Int>>>, scores: Map<Size, List<F64>> }
 
@@ -92,6 +92,8 @@ pub fn best_after_steps(
 
   var search = Search.from_sequences(problem, sequences, settings, weights)
   for _ in 0..steps {
+    invariant search.is_valid()
+
     search.step(() => numbers.pop() else 0.0) catch _ {}
   }
 

@@ -82,32 +82,61 @@ pub type Search<P: Problem> {
   where not levels.is_empty(),
     // A level is dropped as soon as it ends, apart from the top one.
     levels.size == 1 or every at in 0..levels.size { levels[at].rounds_left > 0 }
-  // Every leader of every level is legal, ends the play, and has the right score.
-  claim every level in @levels { level.leaders.are_genuine(@problem) }
   claim every method {
     identical(@settings, old @settings) and identical(@given, old @given)
   }
-  // The rounds that the levels have ended account for every playout.
-  claim @levels.size <= @settings.levels
-  claim @playouts == playouts_behind(@levels, @settings) and @played.size == @playouts
-  // With a shortlist of N, each move that was played had fewer than N legal moves ahead of it.
-  claim every sequence in @played {
+  claim every pub method {
+    if (old self).is_valid() { @is_valid() }
+  }
+
+// Every search is valid, since each constructor claims that, and each method keeps it so.
+//
+// It can't be a claim on the type, and nothing in the package can have a `proved require`. A user's
+// release would prove those again for its own types, if the program had any claim at all, and would
+// fail if it couldn't. It only proves a function's claims if its own rest on them.
+pub spec fn Search.is_valid(self) -> Bool {
+  @has_genuine_leaders()
+    and @has_counted_playouts()
+    and @kept_to_shortlist()
+    and @has_lost_nothing()
+}
+
+// Every leader of every level is legal, ends the play, and has the right score.
+spec fn Search.has_genuine_leaders(self) -> Bool {
+  every level in @levels {
+    level.leaders.is_valid()
+      and level.leaders.capacity == @settings.leaders
+      and level.leaders.are_genuine(@problem)
+  }
+}
+
+// The rounds that the levels have ended account for every playout.
+spec fn Search.has_counted_playouts(self) -> Bool {
+  @levels.size <= @settings.levels
+    and @playouts == playouts_behind(@levels, @settings)
+    and @played.size == @playouts
+}
+
+// With a shortlist of N, each move that was played had fewer than N legal moves ahead of it.
+spec fn Search.kept_to_shortlist(self) -> Bool {
+  every sequence in @played {
     playouts.keeps_to_shortlist(@problem, sequence.moves, @settings.shortlist)
   }
+}
 
-  // Nothing that was played is dropped, unless some level has leaders that make it unnecessary.
-  claim every level in @levels { level.leaders.capacity == @settings.leaders }
-  claim every sequence in @played {
+// Nothing that was played is dropped, unless some level has leaders that make it unnecessary. Nor
+// is a starting sequence, unless the top level has such leaders.
+spec fn Search.has_lost_nothing(self) -> Bool {
+  (every sequence in @played {
     any level in @levels { level.leaders.accounts_for(sequence) }
-  }
-
-  // Nor is a starting sequence, unless the top level has such leaders.
-  claim every sequence in @given { @levels[0].leaders.accounts_for(sequence) }
+  }) and every sequence in @given { @levels[0].leaders.accounts_for(sequence) }
+}
 
 type Level<P: Problem> { weights: Weights<P.Key>, leaders: Leaders<P>, rounds_left: Int }
   where rounds_left >= 0, rounds_left > 0 or not leaders.ranked.is_empty()
 
 pub fn Search.new(take problem: P, settings: Settings = Settings {}) -> Search<P> {
+  claim result.is_valid()
   claim result.settings == settings and result.playouts == 0 and result.weights().is_empty()
 
   Search { problem, settings, levels: [Level<P>.new(Weights(), settings)] }
@@ -122,7 +151,8 @@ pub fn Search.from_weights(
 ) -> Search<P> fails WeightIsNotFinite {
   claim succeeds == every _, weight in old weights { weight.is_finite() }
   claim if succeeds {
-    result.settings == settings
+    result.is_valid()
+      and result.settings == settings
       and result.playouts == 0
       and identical(result.weights(), old weights)
   }
@@ -145,7 +175,8 @@ pub fn Search.from_sequences(
 
   claim succeeds == (are_genuine and every _, weight in old weights { weight.is_finite() })
   claim if succeeds {
-    result.settings == settings
+    result.is_valid()
+      and result.settings == settings
       and result.playouts == 0
       and identical(result.weights(), old weights)
       and identical(result.given, sequences)
@@ -162,7 +193,7 @@ pub fn Search.from_sequences(
   // A tie goes to the one that's offered later.
   var top = Leaders<P>.new(settings.leaders)
   for at, sequence in reverse sequences {
-    invariant top.are_genuine(problem) and top.capacity == settings.leaders
+    invariant top.is_valid() and top.are_genuine(problem) and top.capacity == settings.leaders
     invariant every later in at..sequences.size { top.accounts_for(sequences[later]) }
 
     top.offer(playouts.retrace(problem, sequence, settings.shortlist))
@@ -184,23 +215,25 @@ fn starting_weights<K: Key + Copy + Owned>(take weights: Map<K, F64>) -> Weights
 
 // Makes all of the remaining playouts, and returns the best sequence.
 pub fn Search.run(edit self, random: fn() -> Fraction) -> Sequence<P> fails ScoreIsNan {
+  spec is_sound = (old self).is_valid()
+
   claim identical(@problem, old @problem)
   claim if fails { playouts.can_score_nan(@problem) }
-  claim if succeeds { @playouts == @settings.total_playouts() }
-  claim if succeeds {
+  claim if is_sound and succeeds { @playouts == @settings.total_playouts() }
+  claim if is_sound and succeeds {
     every sequence in @played { result.score >= sequence.score }
   }
 
-  claim if succeeds {
+  claim if is_sound and succeeds {
     every sequence in @given { result.score >= sequence.score }
   }
 
-  claim if succeeds { @best() is some(best) and identical(result, best) }
-  claim if succeeds {
+  claim if is_sound and succeeds { @best() is some(best) and identical(result, best) }
+  claim if is_sound and succeeds {
     @is_finished() and problems.earns(@problem, result.moves, result.score)
   }
 
-  claim if succeeds {
+  claim if is_sound and succeeds {
     @has_nothing_above(result.score) and (old self).has_nothing_above(result.score)
   }
 
@@ -208,8 +241,11 @@ pub fn Search.run(edit self, random: fn() -> Fraction) -> Sequence<P> fails Scor
   while not @is_finished() {
     // The true limit is rounds^levels, but a user's build can check this one without any claims.
     decreases Int.max_value() - @playouts
-    invariant every earlier in old @levels {
-      any level in @levels { level.leaders.is_no_worse_than(earlier.leaders) }
+    invariant if is_sound { @is_valid() }
+    invariant if is_sound {
+      every earlier in old @levels {
+        any level in @levels { level.leaders.is_no_worse_than(earlier.leaders) }
+      }
     }
 
     @step(random)
@@ -225,7 +261,7 @@ pub fn Search.step(edit self, random: fn() -> Fraction) fails ScoreIsNan {
   claim if fails { playouts.can_score_nan(@problem) }
   claim if fails or (old self).is_finished() { identical(self, old self) }
   claim if succeeds and not (old self).is_finished() { @playouts == old @playouts + 1 }
-  claim @keeps_the_best_of(old self)
+  claim if (old self).is_valid() { @keeps_the_best_of(old self) }
   claim if succeeds and not (old self).is_finished() { @only_learned_at_the_bottom(old self) }
 
   if @is_finished() { return }
@@ -238,18 +274,23 @@ pub fn Search.step(edit self, random: fn() -> Fraction) fails ScoreIsNan {
 // Ends a round of the lowest level with this playout. If that was its last round, it ends one of
 // the level above, and so on.
 fn Search.record(edit self, take playout: playouts.Playout<P>) {
+  spec sequence = old playout.sequence
+  spec is_sound = (old self).is_valid()
+    and sequence.is_comparable()
+    and problems.earns(old @problem, sequence.moves, sequence.score)
+    and playouts.keeps_to_shortlist(old @problem, sequence.moves, old @settings.shortlist)
+
   require not @is_finished()
-  proved require problems.earns(@problem, playout.sequence.moves, playout.sequence.score)
-  proved require playouts.keeps_to_shortlist(@problem, playout.sequence.moves, @settings.shortlist)
   claim identical(@problem, old @problem) and @playouts == old @playouts + 1
-  claim @keeps_the_best_of(old self) and @only_learned_at_the_bottom(old self)
-  claim @levels[@levels.size - 1].leaders.reaches(old playout.sequence.score)
-  claim identical(@played, old @played + [old playout.sequence])
+  claim identical(@played, old @played + [sequence])
+  claim @only_learned_at_the_bottom(old self)
+  claim if is_sound { @is_valid() and @keeps_the_best_of(old self) }
+  claim if is_sound { @levels[@levels.size - 1].leaders.reaches(sequence.score) }
 
   @playouts = @playouts.checked_add(1) else playouts.too_many_to_count()
   @played = proof_only(@played + [playout.sequence])
   while @levels.size < @settings.levels {
-    invariant old @playouts == playouts_behind(@levels, @settings)
+    invariant if is_sound { old @playouts == playouts_behind(@levels, @settings) }
 
     @levels.push(Level<P>.new(@levels[@levels.size - 1].weights, @settings))
     proof a_new_level_adds_nothing(@levels, @settings)
@@ -258,32 +299,42 @@ fn Search.record(edit self, take playout: playouts.Playout<P>) {
   var found = Leaders<P>.new(@settings.leaders)
   found.offer(playout)
   loop {
-    invariant every level in @levels { level.leaders.are_genuine(@problem) }
-    invariant found.are_genuine(@problem) and found.reaches(old playout.sequence.score)
     invariant @levels[0].rounds_left != 0
-    invariant every sequence in @given { @levels[0].leaders.accounts_for(sequence) }
-    invariant every level in @levels { level.leaders.capacity == @settings.leaders }
-    invariant found.capacity == @settings.leaders and found.accounts_for(old playout.sequence)
-    invariant every at, level in old @levels {
-      every sequence in old @played {
-        if at >= @levels.size and level.leaders.accounts_for(sequence) {
-          found.accounts_for(sequence)
-        }
-      }
-    }
-
-    invariant @playouts
-      == playouts_behind(@levels, @settings) + playouts_per_round(@settings, @levels.size)
     invariant every at in old @levels.size..@levels.size {
       identical(@levels[at].weights, old @levels[@levels.size - 1].weights)
     }
 
     invariant every at, level in old @levels {
-      if at < @levels.size {
-        identical(@levels[at], level)
-      } else {
-        found.is_no_worse_than(level.leaders)
+      if at < @levels.size { identical(@levels[at], level) }
+    }
+
+    invariant if is_sound { @has_genuine_leaders() and @levels.size <= @settings.levels }
+    invariant if is_sound {
+      found.is_valid() and found.are_genuine(@problem) and found.capacity == @settings.leaders
+    }
+
+    invariant if is_sound {
+      found.reaches(sequence.score) and found.accounts_for(sequence)
+    }
+
+    invariant if is_sound {
+      every at, level in old @levels {
+        every earlier in old @played {
+          if at >= @levels.size and level.leaders.accounts_for(earlier) {
+            found.accounts_for(earlier)
+          }
+        }
       }
+    }
+
+    invariant if is_sound {
+      every at, level in old @levels {
+        if at >= @levels.size { found.is_no_worse_than(level.leaders) }
+      }
+    }
+
+    invariant if is_sound {
+      @playouts == playouts_behind(@levels, @settings) + playouts_per_round(@settings, @levels.size)
     }
 
     spec before = @levels
@@ -293,34 +344,50 @@ fn Search.record(edit self, take playout: playouts.Playout<P>) {
     if lowest.rounds_left > 0 or @levels.size == 1 { return }
 
     // Only its leaders go up. Its weights are dropped.
-    proof an_ended_level_is_one_round_above(@levels, @settings)
+    proof if is_sound { an_ended_level_is_one_round_above(@levels, @settings) }
     found = @levels.remove(@levels.size - 1).leaders
   }
 }
 
 pub fn Search.is_finished(self) -> Bool {
   spec total = @settings.total_playouts()
-  claim if result { @playouts == total } else { @playouts < total }
+  claim if @has_counted_playouts() {
+    if result { @playouts == total } else { @playouts < total }
+  }
 
-  proof only_the_end_has_every_playout(@levels, @settings)
+  proof if @has_counted_playouts() { only_the_end_has_every_playout(@levels, @settings) }
   @levels[0].rounds_left == 0
 }
 
 // Returns the best sequence that was given or has been found so far, if there is one.
 pub fn Search.best(self) -> read Sequence<P>? {
-  claim if result is some(best) { problems.earns(@problem, best.moves, best.score) }
-  claim if result is some(best) { @has_nothing_above(best.score) }
+  claim if @is_valid() and result is some(best) { problems.earns(@problem, best.moves, best.score) }
+  claim if @is_valid() and result is some(best) { @has_nothing_above(best.score) }
   claim if @is_finished() {
     result is some(best) and identical(best, @levels[0].leaders.ranked[0].sequence)
   }
 
-  claim every sequence in @played { result is some(best) and best.score >= sequence.score }
-  claim every sequence in @given { result is some(best) and best.score >= sequence.score }
+  claim if @is_valid() {
+    every sequence in @played { result is some(best) and best.score >= sequence.score }
+  }
+
+  claim if @is_valid() {
+    every sequence in @given { result is some(best) and best.score >= sequence.score }
+  }
+
   claim (result is none) == @levels.all(level => level.leaders.ranked.is_empty())
 
   proof leaders.scores_are_in_order<P>()
   var best: read Sequence<P>? = none
-  for level in @levels {
+  for at, level in @levels {
+    invariant if @is_valid() {
+      every above in 0..at {
+        every leader in @levels[above].leaders.ranked {
+          best is some(found) and leader.sequence.score <= found.score
+        }
+      }
+    }
+
     leader = level.leaders.ranked.first() else continue
     if best is some(earlier) and earlier.score > leader.sequence.score { continue }
     best = leader.sequence
@@ -331,44 +398,61 @@ pub fn Search.best(self) -> read Sequence<P>? {
 
 // Returns the best few different sequences that were given or have been found so far, best first.
 pub fn Search.leaders(self) -> List<Sequence<P>> {
-  claim every leader in result { problems.earns(@problem, leader.moves, leader.score) }
-  claim result.size <= @settings.leaders
   claim result.is_empty() == @levels.all(level => level.leaders.ranked.is_empty())
-  claim result.is_empty() or @has_nothing_above(result[0].score)
+  claim if @is_valid() {
+    every leader in result { problems.earns(@problem, leader.moves, leader.score) }
+  }
+
+  claim if @is_valid() { result.size <= @settings.leaders }
+  claim if @is_valid() { result.is_empty() or @has_nothing_above(result[0].score) }
 
   // They're the best of all that were played.
-  claim every sequence in @played {
-    (any leader in result {
-      leader.moves == sequence.moves and leader.score >= sequence.score
-    }) or (result.size == @settings.leaders and result[result.size - 1].score >= sequence.score)
+  claim if @is_valid() {
+    every sequence in @played {
+      (any leader in result {
+        leader.moves == sequence.moves and leader.score >= sequence.score
+      }) or (result.size == @settings.leaders and result[result.size - 1].score >= sequence.score)
+    }
   }
 
   // And of all that were given.
-  claim every sequence in @given {
-    (any leader in result {
-      leader.moves == sequence.moves and leader.score >= sequence.score
-    }) or (result.size == @settings.leaders and result[result.size - 1].score >= sequence.score)
+  claim if @is_valid() {
+    every sequence in @given {
+      (any leader in result {
+        leader.moves == sequence.moves and leader.score >= sequence.score
+      }) or (result.size == @settings.leaders and result[result.size - 1].score >= sequence.score)
+    }
   }
 
-  claim every j in 0..result.size {
-    every i in 0..j {
-      result[i].score >= result[j].score and result[i].moves != result[j].moves
+  claim if @is_valid() {
+    every j in 0..result.size {
+      every i in 0..j {
+        result[i].score >= result[j].score and result[i].moves != result[j].moves
+      }
     }
   }
 
   var overall = Leaders<P>.new(@settings.leaders)
   for at, level in @levels {
-    invariant overall.are_genuine(@problem) and overall.capacity == @settings.leaders
-    invariant every above in 0..at { overall.is_no_worse_than(@levels[above].leaders) }
+    invariant overall.capacity == @settings.leaders
     invariant overall.ranked.is_empty()
-      or any above in 0..at { not @levels[above].leaders.ranked.is_empty() }
-    invariant every above in 0..at {
-      every sequence in @played {
-        if @levels[above].leaders.accounts_for(sequence) { overall.accounts_for(sequence) }
+      == every above in 0..at { @levels[above].leaders.ranked.is_empty() }
+    invariant if @is_valid() { overall.is_valid() and overall.are_genuine(@problem) }
+    invariant if @is_valid() {
+      every above in 0..at { overall.is_no_worse_than(@levels[above].leaders) }
+    }
+
+    invariant if @is_valid() {
+      every above in 0..at {
+        every sequence in @played {
+          if @levels[above].leaders.accounts_for(sequence) { overall.accounts_for(sequence) }
+        }
       }
     }
 
-    invariant at == 0 or every sequence in @given { overall.accounts_for(sequence) }
+    invariant if @is_valid() and at > 0 {
+      every sequence in @given { overall.accounts_for(sequence) }
+    }
 
     overall.merge(level.leaders)
   }
@@ -405,7 +489,7 @@ fn learn<P: Problem>(edit weights: Weights<P.Key>, from: Leaders<P>, settings: S
       // They share one nudge. If each had its own, the last would count for the most.
       var trail = Trail<P.Key>.new()
       for at, leader in from.ranked {
-        invariant identical(trail, trail_of_all<P>.given(from.ranked).after(at).trail)
+        invariant identical(trail, trail_of_all(from.ranked[..at]))
 
         trail.extend(leader.trail)
       }
@@ -484,14 +568,19 @@ spec fn is_learned<P: Problem>(
   })
 }
 
-// The choices of every one of these playouts. Only claims use this.
-fn trail_of_all<P: Problem>(examples: [playouts.Playout<P>]) -> Trail<P.Key> {
-  var trail = Trail<P.Key>.new()
-  for example in examples { trail.extend(example.trail) }
-  trail
+// The choices of every one of these playouts.
+spec fn trail_of_all<P: Problem>(examples: [playouts.Playout<P>]) -> Trail<P.Key> {
+  last = examples.last() else return Trail<P.Key>.new()
+  extended(trail_of_all(examples[..examples.size - 1]), last.trail)
 }
 
-// A claim can't make a call that edits its argument, so it calls this.
+// A claim can't make a call that edits its argument, so it calls these two.
+fn extended<K: Key + Copy + Owned>(trail: Trail<K>, other: Trail<K>) -> Trail<K> {
+  var longer = copy trail
+  longer.extend(other)
+  longer
+}
+
 fn nudged<K: Key + Copy + Owned>(
   weights: Weights<K>,
   trail: Trail<K>,

@@ -8,6 +8,7 @@ proof fn accounting_carries_over<P: Problem>(
   above: Leaders<P>,
   sequence: Sequence<P>,
 ) {
+  require below.is_valid(), above.is_valid()
   require below.capacity == above.capacity, below.accounts_for(sequence)
   require every leader in below.ranked { above.accounts_for(leader.sequence) }
   claim above.accounts_for(sequence)
