@@ -40,6 +40,8 @@ pub fn play_out<P: Problem>(
   var state = problem.start(), moves = List<P.Move>(), chooser = Chooser<P.Key>.new()
   loop {
     invariant identical(state, state_after(problem, moves)) and is_legal(problem, moves)
+
+    // `choose_move` shows that each new move has a place.
     invariant keeps_to_shortlist(problem, moves, shortlist)
 
     legal = problem.legal_moves(state)

@@ -377,6 +377,7 @@ pub fn Search.best(self) -> read Sequence<P>? {
 
   claim (result is none) == @levels.all(level => level.leaders.ranked.is_empty())
 
+  // Without this, the proof takes a long search where scores are lists.
   proof leaders.scores_are_in_order<P>()
   var best: read Sequence<P>? = none
   for at, level in @levels {
@@ -434,7 +435,6 @@ pub fn Search.leaders(self) -> List<Sequence<P>> {
 
   var overall = Leaders<P>.new(@settings.leaders)
   for at, level in @levels {
-    invariant overall.capacity == @settings.leaders
     invariant overall.ranked.is_empty()
       == every above in 0..at { @levels[above].leaders.ranked.is_empty() }
     invariant if @is_valid() { overall.is_valid() and overall.are_genuine(@problem) }
