@@ -85,7 +85,7 @@ doesn't count.
 | `levels` | 2 | How deeply the search is nested. It makes `rounds`^`levels` playouts in all. |
 | `rounds` | 100 | How many times each level asks the one below, and learns from the answer. |
 | `leaders` | 4 | How many different sequences each level keeps. |
-| `learning_rate` | 1.0 | How far a round shifts the weights. Less explores more. |
+| `learning_rate` | 1.0 | How far a round shifts the weights, from 0 to 1e100. Less explores more. |
 | `learn_from` | `:best` | With `:all_leaders`, the rate is shared among a level's leaders. A round takes longer, but on the demo's tour, at a strength of 1 or less, the same number of playouts finds shorter ones. |
 | `hint_strength` | 1.0 | What the hints are multiplied by, from 0 to 1e100. |
 | `shortlist` | `none` | How many of a state's legal moves are options. By default they all are. |
