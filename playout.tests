@@ -1,6 +1,7 @@
 import random
 import ./policy { Count, Trail, Weights }
 import ./problem { replay }
+import ./tests/helpers { Few }
 import ./tests/puzzles { Knapsack, Lottery, Menu, picnic }
 
 test "a playout replays to its score" (knapsack: Knapsack, seed: u32) {
@@ -25,8 +26,6 @@ test "a score may be infinite, but not NaN" {
   expect play_out(lottery, Weights(), () => 0.0).sequence.score == -F64.infinity()
   expect play_out(lottery, Weights(), () => 0.5) fails ScoreIsNan {}
 }
-
-type Few = Int where 1 <= it <= 3
 
 test "retracing a playout's sequence gives the same playout" (
   knapsack: Knapsack,

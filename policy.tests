@@ -1,4 +1,4 @@
-const largest_fraction = 1.0 - F64.epsilon() / 2.0
+import ./tests/helpers { Exponent, largest_fraction }
 
 fn choice_among(weights: [F64], fraction: Fraction) -> Size {
   keys = List.filled_by(weights.size, key => key)
@@ -106,7 +106,6 @@ test "the largest weights stay finite at the largest rate" {
 }
 
 type Letter = Char where it is 'a'..='d'
-type Exponent = Int where -3 <= it <= 99
 
 // A choice's options are the key that was taken, and those that come before and after it.
 data Pick { before: List<Letter>, taken: Letter, after: List<Letter> }

@@ -1,4 +1,5 @@
 import random
+import ./tests/helpers { Exponent, Few }
 import ./tests/puzzles { Knapsack, Menu, picnic }
 
 test "a level's weights stand still until the level below it has ended" {
@@ -12,9 +13,6 @@ test "a level's weights stand still until the level below it has ended" {
     }
   }
 }
-
-type Few = Int where 1 <= it <= 3
-type Exponent = Int where -3 <= it <= 99
 
 test "at any level and rate, a round raises no weight by more than the rate" (
   knapsack: Knapsack,

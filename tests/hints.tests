@@ -3,60 +3,58 @@ import random
 import rollout { Hint, HintStrength, LearnFrom, Problem, Search, Settings }
 import sim
 import tasks
+import ./helpers { Few, ln_3, once, searched, weighs }
 import ./puzzles { Menu }
-
-const ln_3 = F64(3).ln()
-const once = Settings { levels: 1, rounds: 1 }
 
 // The chances are 1/4 and 3/4.
 const pair = Menu { courses: [[0.0, ln_3]] }
 
 test "a move's chance is in proportion to e^hint, both in play and in learning" {
-  first = pair.searched([0.2])
-  expect first.moves == [0] and first.weighs([0.75, -0.75])
-  second = pair.searched([0.3])
-  expect second.moves == [1] and second.weighs([-0.25, 0.25])
+  first = searched(pair, [0.2])
+  expect first.moves == [0] and weighs(first.weights, [(0, 0.75), (1, -0.75)])
+  second = searched(pair, [0.3])
+  expect second.moves == [1] and weighs(second.weights, [(0, -0.25), (1, 0.25)])
 }
 
 test "the strength multiplies the hints" {
-  doubled = pair.searched([0.2], Settings { ..once, hint_strength: 2.0 })
-  expect doubled.moves == [1] and doubled.weighs([-0.1, 0.1])
-  ignored = pair.searched([0.3], Settings { ..once, hint_strength: 0.0 })
-  expect ignored.moves == [0] and ignored.weighs([0.5, -0.5])
+  doubled = searched(pair, [0.2], Settings { ..once, hint_strength: 2.0 })
+  expect doubled.moves == [1] and weighs(doubled.weights, [(0, -0.1), (1, 0.1)])
+  ignored = searched(pair, [0.3], Settings { ..once, hint_strength: 0.0 })
+  expect ignored.moves == [0] and weighs(ignored.weights, [(0, 0.5), (1, -0.5)])
 }
 
 test "a weight counts along with a hint, and doesn't take it in" {
-  outcome = pair.searched([0.3], start: [(0, ln_3)])
-  expect outcome.moves == [0] and outcome.weighs([ln_3 + 0.5, -0.5])
+  outcome = searched(pair, [0.3], start: [(0, ln_3)])
+  expect outcome.moves == [0] and weighs(outcome.weights, [(0, ln_3 + 0.5), (1, -0.5)])
 }
 
 test "learning from all leaders uses the hints" {
-  outcome = pair.searched([0.2, 0.9], Settings { levels: 1, rounds: 2, learn_from: :all_leaders })
-  expect outcome.weighs([0.6509789730, -0.6509789730])
+  outcome = searched(pair, [0.2, 0.9], Settings { levels: 1, rounds: 2, learn_from: :all_leaders })
+  expect weighs(outcome.weights, [(0, 0.6509789730), (1, -0.6509789730)])
 }
 
 test "learning uses the hints of each state, though its keys come up in others" {
   menu = Menu { courses: each([[0.0, ln_3], [0.0, 0.0]], [[0.0, 0.0], [0.0, ln_3]]) }
-  outcome = menu.searched([0.9, 0.9])
-  expect outcome.moves == [1, 1] and outcome.weighs([-0.75, 0.375])
+  outcome = searched(menu, [0.9, 0.9])
+  expect outcome.moves == [1, 1] and weighs(outcome.weights, [(0, -0.75), (1, 0.375)])
 }
 
 test "large hints don't round the weights away" {
-  outcome = Menu { courses: [[1e17, 1e17]] }.searched([0.6], start: [(0, ln_3)])
-  expect outcome.moves == [0] and outcome.weighs([ln_3 + 0.25, -0.25])
+  outcome = searched(Menu { courses: [[1e17, 1e17]] }, [0.6], start: [(0, ln_3)])
+  expect outcome.moves == [0] and weighs(outcome.weights, [(0, ln_3 + 0.25), (1, -0.25)])
 }
 
 test "large weights don't round the hints away" {
   weight = each(1e17, -1e17, F64.max_value())
-  expect pair.searched([0.24], start: [(0, weight), (1, weight)]).moves == [0]
-  expect pair.searched([0.26], start: [(0, weight), (1, weight)]).moves == [1]
+  expect searched(pair, [0.24], start: [(0, weight), (1, weight)]).moves == [0]
+  expect searched(pair, [0.26], start: [(0, weight), (1, weight)]).moves == [1]
 }
 
 test "a move that has no chance doesn't blur the others', whatever its weight and hint" {
   (weight, hint) = each((-1e30, 1e17), (1e17, -1e30))
   menu = Menu { courses: [[hint, 0.0, ln_3]] }
-  expect menu.searched([0.24], start: [(0, weight)]).moves == [1]
-  expect menu.searched([0.26], start: [(0, weight)]).moves == [2]
+  expect searched(menu, [0.24], start: [(0, weight)]).moves == [1]
+  expect searched(menu, [0.26], start: [(0, weight)]).moves == [2]
 }
 
 test "weights stay finite in a whole search at the limits" {
@@ -95,8 +93,6 @@ fn history_of(menu: Menu, settings: Settings, start: [i8], seed: u32) -> List<Te
 fn Menu.without_hints(self) -> Menu {
   Menu { courses: @courses.map(course => List.filled(course.size, 0.0)) }
 }
-
-type Few = Int where 1 <= it <= 3
 
 test "at a strength of 0, hints change nothing, to the last digit" (
   courses: List<List<Hint>>,

@@ -1,6 +1,7 @@
 // Which way a round moves the weights.
 import random
 import rollout { Search, Settings }
+import ./helpers { Few, once, weighs }
 import ./puzzles { Item, Knapsack, Lottery }
 
 test "learning from all leaders doesn't favor the worst of them over the best" {
@@ -9,10 +10,9 @@ test "learning from all leaders doesn't favor the worst of them over the best" {
   _ = search.run(() => rng.float())
 
   // Both tickets are leaders, and have had equal shares for 100 rounds.
-  expect (search.weights()[0] - search.weights()[1]).abs() < 1e-9
+  weight = search.weights()[0]
+  expect weighs(search.weights(), [(0, weight), (1, weight)])
 }
-
-type Few = Int where 1 <= it <= 3
 
 // There's room for every playout among the leaders, so the scores only decide their order.
 fn learned_from_all(knapsack: Knapsack, rounds: Few, seed: u32) -> Map<Int, F64> {
@@ -33,15 +33,13 @@ test "leaders that have equal shares teach the same, however they rank" (
   weights = learned_from_all(other, rounds, seed)
 
   // The two add in different orders, so their last digits may differ.
-  for key, weight in learned_from_all(one, rounds, seed) {
-    expect (weight - weights[key]).abs() < 1e-9
-  }
+  expect weighs(learned_from_all(one, rounds, seed), weights.into_list())
 }
 
 test "at a huge rate, the move that was played is still the favorite" {
   lottery = Lottery { prizes: [100.0, 1.0] }
   weights = Map.of_pairs([(0, 900.0), (1, 100.0)])
-  settings = Settings { levels: 1, rounds: 1, learning_rate: each(1e18, 1e20, 1e100) }
+  settings = Settings { ..once, learning_rate: each(1e18, 1e20, 1e100) }
   var search = Search.from_weights(lottery, weights, settings)
   expect search.run(() => 0.5).moves == [0]
 

@@ -2,9 +2,9 @@
 // plays a sequence again to learn from it.
 import random { Rng }
 import rollout { LearnFrom, Problem, Search, Sequence, Settings }
+import ./helpers { Few, weighs }
 import ./puzzles { Knapsack, picnic }
 
-type Few = Int where 1 <= it <= 3
 type Weights = Map<Int, F64>
 data Found { score: Int, moves: List<Int> }
 
@@ -141,6 +141,11 @@ fn found_by(search: Search<Knapsack>) -> List<Found> {
   search.leaders().map(leader => Found { score: leader.score, moves: leader.moves })
 }
 
+// A knapsack's keys are from 0 to 3, and one that has no entry weighs 0.
+fn every_weight(weights: Weights) -> List<(Int, F64)> {
+  List.filled_by(4, key => (key, weights.get(key) else 0.0))
+}
+
 fn check_against_model(knapsack: Knapsack, settings: Settings, seed: u32, given: [Found] = []) {
   start = Map.of_pairs([(1, 0.5), (2, -0.25)])
   var model_rng = random.new(seed), history = List<Found>()
@@ -167,9 +172,7 @@ fn check_against_model(knapsack: Knapsack, settings: Settings, seed: u32, given:
   expect rng.next() == model_rng.next()
 
   // The two add in different orders, so their last digits may differ.
-  for key in 0..4 {
-    expect ((search.weights().get(key) else 0.0) - (weights.get(key) else 0.0)).abs() < 1e-9
-  }
+  expect weighs(Map.of_pairs(every_weight(search.weights())), every_weight(weights))
 }
 
 test "it matches the plain version on any knapsack" (

@@ -3,6 +3,7 @@ import random
 import rollout { Problem, Search, Sequence, SequenceError, Settings, replay }
 import sim
 import tasks
+import ./helpers { once }
 
 // One move, which scores 1 / move. So 0.0 and -0.0 are equal, and play differently.
 data Reciprocal { divisors: List<F64> }
@@ -34,7 +35,7 @@ test "of two sequences with equal moves, only the one that scores more is a lead
 test "a starting move teaches its own key, though an equal move is listed before it" {
   problem = Reciprocal { divisors: each([0.0, -0.0, -1.0], [-0.0, 0.0, -1.0]) }
   start = Sequence<Reciprocal> { score: F64.infinity(), moves: [0.0] }
-  var search = Search.from_sequences(problem, [start], Settings { levels: 1, rounds: 1 })
+  var search = Search.from_sequences(problem, [start], once)
   expect search.run(() => 0.9) == start
   expect search.weights()[(0.0).bits()] > 0.0 and search.weights()[(-0.0).bits()] < 0.0
 }
@@ -42,7 +43,7 @@ test "a starting move teaches its own key, though an equal move is listed before
 test "a starting move that only equals a legal one keeps its own score, and teaches that one's key" {
   start = Sequence<Reciprocal> { score: F64.infinity(), moves: [0.0] }
   problem = Reciprocal { divisors: [1.0, -0.0] }
-  var search = Search.from_sequences(problem, [start], Settings { levels: 1, rounds: 1 })
+  var search = Search.from_sequences(problem, [start], once)
   expect search.run(() => 0.9) == start and search.leaders().size == 1
   expect search.weights() == Map.of_pairs([((1.0).bits(), -0.5), ((-0.0).bits(), 0.5)])
 }

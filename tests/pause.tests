@@ -1,5 +1,6 @@
 import random
 import rollout { Fraction, LearnFrom, ScoreIsNan, Search, Settings, replay }
+import ./helpers { Few }
 import ./puzzles { Knapsack, Lottery, picnic }
 
 const settings = Settings { levels: 3, rounds: 3, leaders: 2 }
@@ -26,8 +27,6 @@ test "pausing changes nothing, and a copy carries on by itself" (
   expect paused.run(() => rng.float()) == best
   expect paused.leaders() == whole.leaders() and paused.weights() == whole.weights()
 }
-
-type Few = Int where 1 <= it <= 3
 
 test "run draws the same numbers as steps do, and leaves the same search, from any pause" (
   knapsack: Knapsack,

@@ -1,5 +1,5 @@
 // Small problems for the other tests to solve.
-import rollout { Fraction, Hint, Problem, Search, Settings }
+import rollout { Hint, Problem }
 
 // Pack items, by their indexes, until no more fit. Sequences differ in length, and many tie.
 pub data Knapsack { capacity: u8, items: List<Item>, hints: List<SmallHint> = [] }
@@ -119,29 +119,4 @@ pub Trip is Problem {
   fn key(self, route: Route, next: Int) -> (Int, Int) { (route.at, next) }
   fn move_hint(self, route: Route, next: Int) -> Hint { -distance(route.at, next) }
   fn score(self, route: Route) -> F64 { -(route.length + distance(route.at, 0)) }
-}
-
-pub data Outcome { moves: List<Int>, weights: Map<Int, F64> }
-
-// Runs a search, which has to draw exactly these random numbers.
-pub fn Menu.searched(
-  self,
-  numbers: [Fraction],
-  settings: Settings = Settings { levels: 1, rounds: 1 },
-  start: [(Int, F64)] = [],
-) -> Outcome {
-  var search = Search.from_weights(self, Map.of_pairs(start), settings), drawn = 0
-  best = search.run(() => {
-    drawn += 1
-    numbers[drawn - 1]
-  })
-
-  expect drawn == numbers.size
-  Outcome { moves: best.moves, weights: search.weights() }
-}
-
-// Whether the keys 0, 1 and so on have these weights to within 1e-9, and no others have an entry.
-pub fn Outcome.weighs(self, expected: [F64]) -> Bool {
-  @weights.size == expected.size
-    and @weights.all((key, weight) => (weight - expected[key]).abs() < 1e-9)
 }

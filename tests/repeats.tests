@@ -1,6 +1,7 @@
 // How a round learns about a key that a sequence plays more than once.
 import random
-import rollout { Count, Fraction, LearnFrom, Problem, Search, Sequence, Settings, replay }
+import rollout { Fraction, LearnFrom, Problem, Search, Sequence, Settings, replay }
+import ./helpers { once, searched, weighs }
 import ./puzzles { Lock }
 
 // The figures are from the package as it was before it divided any change.
@@ -89,56 +90,38 @@ test "it learns to play about 300 ones in 400 digits" {
   expect 0.7 <= chance_of_one <= 0.8
 }
 
-// Returns the weights after one level has made its playouts from exactly these random numbers.
-fn learned<P: Problem>(
-  take problem: P,
-  numbers: [Fraction],
-  rounds: Count = 1,
-  learn_from: LearnFrom = :best,
-  learning_rate: F64 = 1.0,
-) -> Map<P.Key, F64> {
-  var search = Search(problem, Settings { levels: 1, rounds, learn_from, learning_rate }), drawn = 0
-  _ = search.run(() => {
-    drawn += 1
-    numbers[drawn - 1]
-  })
-
-  expect drawn == numbers.size
-  search.weights()
-}
-
-fn is_near(weight: F64, expected: F64) -> Bool { (weight - expected).abs() < 1e-9 }
-
 const four_digits = Digits { choices: 4, target: 4 }
 
 test "a key's change is divided by the number of times that it was played" {
-  weights = learned(four_digits, [0.9, 0.9, 0.9, 0.1])
-  expect is_near(weights[1], 1.0 / 3.0) and is_near(weights[0], -1.0)
+  weights = searched(four_digits, [0.9, 0.9, 0.9, 0.1]).weights
+  expect weighs(weights, [(1, 1.0 / 3.0), (0, -1.0)])
 }
 
 test "where a key was repeated, one that was only passed over falls by just the rate" {
-  weights = learned(four_digits, [0.9, 0.9, 0.9, 0.9])
-  expect is_near(weights[1], 0.5) and is_near(weights[0], -1.0)
+  weights = searched(four_digits, [0.9, 0.9, 0.9, 0.9]).weights
+  expect weighs(weights, [(1, 0.5), (0, -1.0)])
 
-  slower = learned(four_digits, [0.9, 0.9, 0.9, 0.9], learning_rate: 0.5)
-  expect is_near(slower[1], 0.25) and is_near(slower[0], -0.5)
+  slower =
+    searched(four_digits, [0.9, 0.9, 0.9, 0.9], Settings { ..once, learning_rate: 0.5 }).weights
+  expect weighs(slower, [(1, 0.25), (0, -0.5)])
 }
 
 test "a fall is divided before it's limited" {
   // Key 0 is played twice, so its fall of 1.5 or 4 is halved.
-  (choices, weight) = each((7, -0.75), (12, -1.0))
+  (choices, rise, fall) = each((7, 1.5 / 5.0, -0.75), (12, 4.0 / 10.0, -1.0))
   numbers: List<Fraction> = List.filled_by(choices, at => if at < 2 { 0.1 } else { 0.9 })
-  expect is_near(learned(Digits { choices, target: choices }, numbers)[0], weight)
+  weights = searched(Digits { choices, target: choices }, numbers).weights
+  expect weighs(weights, [(1, rise), (0, fall)])
 }
 
 test "a loss is divided just as a gain is" {
-  weights = learned(Digits { choices: 6, target: 6 }, [0.9, 0.1, 0.9, 0.9, 0.1, 0.9])
-  expect is_near(weights[1], 1.0 / 4.0) and is_near(weights[0], -1.0 / 2.0)
+  weights = searched(Digits { choices: 6, target: 6 }, [0.9, 0.1, 0.9, 0.9, 0.1, 0.9]).weights
+  expect weighs(weights, [(1, 1.0 / 4.0), (0, -1.0 / 2.0)])
 }
 
 test "forced moves don't count as plays of their key" {
-  weights = learned(Digits { choices: 4, forced: 3, target: 7 }, [0.9, 0.9, 0.9, 0.9])
-  expect is_near(weights[1], 0.5) and is_near(weights[0], -1.0)
+  weights = searched(Digits { choices: 4, forced: 3, target: 7 }, [0.9, 0.9, 0.9, 0.9]).weights
+  expect weighs(weights, [(1, 0.5), (0, -1.0)])
 }
 
 // The same puzzle, with the pair of position and digit as its key.
@@ -153,10 +136,10 @@ Placed is Problem {
 }
 
 test "keys that were played once change in full" {
-  weights = learned(Placed { digits: four_digits }, [0.9, 0.9, 0.9, 0.1])
-  for at, digit in [1, 1, 1, 0] {
-    expect is_near(weights[(at, digit)], 0.5) and is_near(weights[(at, 1 - digit)], -0.5)
-  }
+  weights = searched(Placed { digits: four_digits }, [0.9, 0.9, 0.9, 0.1]).weights
+  played = [(0, 1), (1, 1), (2, 1), (3, 0)]
+  passed_over = [(0, 0), (1, 0), (2, 0), (3, 1)]
+  expect weighs(weights, played.map(key => (key, 0.5)) + passed_over.map(key => (key, -0.5)))
 }
 
 // The same puzzle, where each position's 1 has its own key, and every 0 has the key -1.
@@ -176,26 +159,17 @@ SharedZero is Problem {
 
 test "where no key was repeated, a weight can fall by more than the rate" {
   problem = SharedZero { digits: four_digits }
-  weights = learned(problem, [0.9, 0.9, 0.9, 0.9], learn_from: each(LearnFrom.all))
-  expect is_near(weights[each(0..4)], 0.5) and is_near(weights[-1], -2.0)
+  settings = Settings { ..once, learn_from: each(LearnFrom.all) }
+  weights = searched(problem, [0.9, 0.9, 0.9, 0.9], settings).weights
+  expect weighs(weights, [(0, 0.5), (1, 0.5), (2, 0.5), (3, 0.5), (-1, -2.0)])
 }
 
-// Returns the weights after learning from this sequence, and from what these random numbers play.
-fn learned_beside<P: Problem>(
-  take problem: P,
-  given: Sequence<P>,
-  numbers: [Fraction],
-) -> Map<P.Key, F64> {
-  settings = Settings { levels: 1, rounds: 1, learn_from: :all_leaders }
-  var search = Search.from_sequences(problem, [given], settings), left = numbers.reversed()
-  _ = search.run(() => left.pop() else panic("there's a number for each choice"))
-  search.weights()
-}
+const once_from_all = Settings { ..once, learn_from: :all_leaders }
 
 test "with all leaders, a fall stops at the whole rate, and not at a leader's share" {
   ones = Sequence<Digits> { score: 0, moves: [1, 1, 1, 1] }
-  weights = learned_beside(four_digits, ones, [0.9, 0.9, 0.9, 0.1])
-  expect is_near(weights[1], 3.0 / 7.0) and is_near(weights[0], -1.0)
+  weights = searched(four_digits, [0.9, 0.9, 0.9, 0.1], once_from_all, given: [ones]).weights
+  expect weighs(weights, [(1, 3.0 / 7.0), (0, -1.0)])
 }
 
 test "with all leaders, a fall isn't limited unless some key's mean number of plays is over 1" {
@@ -205,16 +179,20 @@ test "with all leaders, a fall isn't limited unless some key's mean number of pl
   // The other leader plays the shared key twice or three times, for a mean of 1 or 1.5.
   (zeros, weight) = each((2, -3.0), (3, -1.0))
   numbers: List<Fraction> = List.filled_by(8, at => if at < zeros { 0.1 } else { 0.9 })
-  expect is_near(learned_beside(problem, ones, numbers)[-1], weight)
+  weights = searched(problem, numbers, once_from_all, given: [ones]).weights
+  keys_of_ones = List.filled_by(8, at => (at, if at < zeros { 0.0 } else { 0.5 }))
+  expect weighs(weights, keys_of_ones + [(-1, weight)])
 }
+
+const twice_from_all = Settings { ..once_from_all, rounds: 2 }
 
 test "with all leaders, a change is divided by their mean number of plays" {
   // There's room for four leaders, but only two are held.
-  weights = learned(four_digits, [0.9, 0.9, 0.1, 0.1, 0.9, 0.9, 0.9, 0.9], 2, :all_leaders)
-  expect is_near(weights[1], 1.0 / 3.0) and is_near(weights[0], -1.0)
+  weights = searched(four_digits, [0.9, 0.9, 0.1, 0.1, 0.9, 0.9, 0.9, 0.9], twice_from_all).weights
+  expect weighs(weights, [(1, 1.0 / 3.0), (0, -1.0)])
 }
 
 test "the mean number of plays needn't be whole" {
-  weights = learned(four_digits, [0.9, 0.9, 0.1, 0.1, 0.9, 0.9, 0.9, 0.1], 2, :all_leaders)
-  expect is_near(weights[1], 0.5 / 2.5) and is_near(weights[0], -0.5 / 1.5)
+  weights = searched(four_digits, [0.9, 0.9, 0.1, 0.1, 0.9, 0.9, 0.9, 0.1], twice_from_all).weights
+  expect weighs(weights, [(1, 0.5 / 2.5), (0, -0.5 / 1.5)])
 }

@@ -6,6 +6,7 @@ import rollout {
 }
 import sim
 import tasks
+import ./helpers { largest_fraction }
 import ./puzzles { picnic }
 
 const documented = Settings {
@@ -40,9 +41,8 @@ test "a search that's given no settings has the documented ones" {
 fn just_above(number: F64) -> F64 { F64.from_bits(number.bits() + 1) }
 
 test "a random number is at least 0 and less than 1" {
-  largest = 1.0 - F64.epsilon() / 2.0
-  expect just_above(largest) == 1.0
-  expect Fraction.of(each(0.0, largest)) is not none
+  expect just_above(largest_fraction) == 1.0
+  expect Fraction.of(each(0.0, largest_fraction)) is not none
   expect Fraction.of(each(-just_above(0.0), 1.0, F64.infinity(), 0.0 / 0.0)) is none
 }
 

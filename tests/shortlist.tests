@@ -1,40 +1,37 @@
 // Which moves a shortlist leaves as options.
 import random
 import rollout { Search, Settings, replay }
+import ./helpers { ln_3, once, searched, weighs }
 import ./puzzles { Menu, Trip }
-
-const once = Settings { levels: 1, rounds: 1 }
 
 test "the options are the moves with the highest hints, in their order, and ties go to the earlier" {
   menu = Menu { courses: [[1.0, 5.0, 1.0, 0.0, 1.0]] }
   (number, dish) = each((0.1, 0), (0.5, 1), (0.9, 2))
   outcome =
-    menu.searched([number], Settings { ..once, hint_strength: 0.0, shortlist: 3 }, [(4, 100.0)])
+    searched(menu, [number], Settings { ..once, hint_strength: 0.0, shortlist: 3 }, [(4, 100.0)])
   expect outcome.moves == [dish]
-  for key in 0..3 {
-    expect (outcome.weights[key] - if key == dish { 2.0 / 3.0 } else { -1.0 / 3.0 }).abs() < 1e-9
-  }
-
-  expect not outcome.weights.has(3) and outcome.weights[4] == 100.0
+  options = List.filled_by(3, key => (key, if key == dish { 2.0 / 3.0 } else { -1.0 / 3.0 }))
+  expect weighs(outcome.weights, options + [(4, 100.0)])
+  expect outcome.weights[4] == 100.0
   expect replay(menu, [3]) == 3
 }
 
 test "the hints steer play and learning among the options" {
-  menu = Menu { courses: [[0.0, F64(3).ln(), -0.001]] }
-  outcome = menu.searched([0.2], Settings { ..once, shortlist: 2 })
-  expect outcome.moves == [0] and outcome.weighs([0.75, -0.75])
+  menu = Menu { courses: [[0.0, ln_3, -0.001]] }
+  outcome = searched(menu, [0.2], Settings { ..once, shortlist: 2 })
+  expect outcome.moves == [0] and weighs(outcome.weights, [(0, 0.75), (1, -0.75)])
 }
 
 test "if all of the hints tie, the first moves get the places" {
   menu = Menu { courses: [each([0.0, 0.0, 0.0], [-0.0, -0.0, 0.0], [1e100, 1e100, 1e100])] }
-  outcome = menu.searched([0.99], Settings { ..once, shortlist: 2 })
-  expect outcome.moves == [1] and outcome.weighs([-0.5, 0.5])
+  outcome = searched(menu, [0.99], Settings { ..once, shortlist: 2 })
+  expect outcome.moves == [1] and weighs(outcome.weights, [(0, -0.5), (1, 0.5)])
 }
 
 test "a shortlist with room for every move changes nothing" {
   menu = Menu { courses: [[0.5, -1.0, 2.0], [1.0, 0.0]] }
   settings = Settings { ..once, shortlist: each(3, 4, Int.max_value()) }
-  expect menu.searched([0.2, 0.9], settings) == menu.searched([0.2, 0.9])
+  expect searched(menu, [0.2, 0.9], settings) == searched(menu, [0.2, 0.9])
 }
 
 test "a shortlist of 1 gives greedy play, which draws no number and learns nothing" {

@@ -3,6 +3,7 @@ import random
 import rollout {
   Hint, LearnFrom, Problem, Search, Sequence, SequenceError, Settings, WeightIsNotFinite, replay,
 }
+import ./helpers { Few, ln_3, once, run_on, weighs }
 import ./puzzles { Knapsack, Lottery, Trip, picnic }
 
 // Spell a word, with a letter from each rack. A letter is its own key, and a hint or a score that
@@ -22,8 +23,6 @@ Spelling is Problem {
   fn score(self, word: Text) -> Int { Map.of_pairs(@scores).get(word) else 0 }
 }
 
-const ln_3 = F64(3).ln()
-const once = Settings { levels: 1, rounds: 1 }
 const abc = Spelling { racks: ["abc"], scores: [("a", 1), ("b", 2), ("c", 3)] }
 
 fn Spelling.starting_from(
@@ -39,12 +38,6 @@ fn Spelling.starting_from(
 fn word_of(sequence: Sequence<Spelling>) -> Text { sequence.moves.map(c => "{c}").join("") }
 fn words_of(search: Search<Spelling>) -> List<Text> { search.leaders().map(word_of) }
 
-// Whether the keys have these weights to within 1e-9, and no others have an entry.
-fn weighs(search: Search<Spelling>, expected: [(Char, F64)]) -> Bool {
-  search.weights().size == expected.size
-    and expected.all(((key, weight)) => (search.weights()[key] - weight).abs() < 1e-9)
-}
-
 test "a starting sequence shows at once, isn't a playout, and is learned from when a round ends" {
   var search = abc.starting_from(["c"])
   expect search.best()?.moves == ['c'].list() and words_of(search) == ["c"]
@@ -52,21 +45,21 @@ test "a starting sequence shows at once, isn't a playout, and is learned from wh
 
   search.step(() => 0.1)
   expect search.is_finished() and search.playouts == 1 and words_of(search) == ["c", "a"]
-  expect weighs(search, [('a', -1.0 / 3.0), ('b', -1.0 / 3.0), ('c', 2.0 / 3.0)])
+  expect weighs(search.weights(), [('a', -1.0 / 3.0), ('b', -1.0 / 3.0), ('c', 2.0 / 3.0)])
 }
 
 test "a better playout takes the lead from a starting sequence" {
   var search = abc.starting_from(["a"])
   search.step(() => 0.5)
   expect words_of(search) == ["b", "a"]
-  expect weighs(search, [('a', -1.0 / 3.0), ('b', 2.0 / 3.0), ('c', -1.0 / 3.0)])
+  expect weighs(search.weights(), [('a', -1.0 / 3.0), ('b', 2.0 / 3.0), ('c', -1.0 / 3.0)])
 }
 
 test "learning from all leaders shares the rate between those that were given and played" {
   var search = abc.starting_from(["a"], Settings { ..once, learn_from: :all_leaders })
   search.step(() => 0.5)
   expect words_of(search) == ["b", "a"]
-  expect weighs(search, [('a', 1.0 / 6.0), ('b', 1.0 / 6.0), ('c', -1.0 / 3.0)])
+  expect weighs(search.weights(), [('a', 1.0 / 6.0), ('b', 1.0 / 6.0), ('c', -1.0 / 3.0)])
 }
 
 const tied = Spelling { racks: ["abcd"], scores: [("a", 5), ("b", 5), ("c", 5), ("d", 1)] }
@@ -92,38 +85,38 @@ test "a playout wins a tie at once, before the top level hears of it" {
 test "a lower level begins with no leaders" {
   var search = abc.starting_from(["c"], Settings { levels: 2, rounds: 2 })
   search.step(() => 0.0)
-  expect weighs(search, [('a', 2.0 / 3.0), ('b', -1.0 / 3.0), ('c', -1.0 / 3.0)])
+  expect weighs(search.weights(), [('a', 2.0 / 3.0), ('b', -1.0 / 3.0), ('c', -1.0 / 3.0)])
   search.step(() => 0.0)
-  expect weighs(search, [('a', -1.0 / 3.0), ('b', -1.0 / 3.0), ('c', 2.0 / 3.0)])
+  expect weighs(search.weights(), [('a', -1.0 / 3.0), ('b', -1.0 / 3.0), ('c', 2.0 / 3.0)])
   expect word_of(search.run(() => 0.0)) == "c" and search.playouts == 4
-  expect weighs(search, [('a', -0.5452748910), ('b', -0.5452748910), ('c', 1.0905497819)])
+  expect weighs(search.weights(), [('a', -0.5452748910), ('b', -0.5452748910), ('c', 1.0905497819)])
 }
 
 test "a starting sequence is learned from with the search's hints and weights" {
   pair = Spelling { racks: ["ab"], scores: [("a", 2), ("b", 1)], hints: [('b', ln_3)] }
   var search = pair.starting_from(["a"])
   search.step(() => 0.9)
-  expect words_of(search) == ["a", "b"] and weighs(search, [('a', 0.75), ('b', -0.75)])
+  expect words_of(search) == ["a", "b"] and weighs(search.weights(), [('a', 0.75), ('b', -0.75)])
 
   var weighted = pair.starting_from(["a"], weights: [('a', ln_3)])
   expect weighted.weights() == Map.of_pairs([('a', ln_3)])
   weighted.step(() => 0.9)
-  expect words_of(weighted) == ["a", "b"] and weighs(weighted, [('a', ln_3 + 0.5), ('b', -0.5)])
+  expect words_of(weighted) == ["a", "b"]
+    and weighs(weighted.weights(), [('a', ln_3 + 0.5), ('b', -0.5)])
 }
 
 test "a starting move that's off the shortlist teaches nothing, and the others do" {
   problem = Spelling { racks: ["abc", "xy"], scores: [("cx", 1)], hints: [('a', 2.0), ('b', 1.0)] }
   var search = problem.starting_from(["cx"], Settings { ..once, shortlist: 2 })
-  var numbers = [0.9, 0.1].list()
-  expect word_of(search.run(() => numbers.pop() else panic("there are two choices"))) == "cx"
-  expect words_of(search) == ["cx", "ay"] and weighs(search, [('x', 0.5), ('y', -0.5)])
+  expect word_of(run_on(edit search, [0.1, 0.9])) == "cx"
+  expect words_of(search) == ["cx", "ay"] and weighs(search.weights(), [('x', 0.5), ('y', -0.5)])
 }
 
 test "a starting move that's off the shortlist doesn't count as a play of its key" {
   problem = Spelling { racks: ["abc", "cd"], scores: [("cc", 1)] }
   var search = problem.starting_from(["cc"], Settings { ..once, shortlist: 2 })
   search.step(() => 0.1)
-  expect weighs(search, [('c', 0.5), ('d', -0.5)])
+  expect weighs(search.weights(), [('c', 0.5), ('d', -0.5)])
 }
 
 test "a search can start from another's leaders, and is no worse" {
@@ -186,8 +179,6 @@ test "a starting weight that isn't finite is refused" {
   weight = each(0.0 / 0.0, F64.infinity())
   expect abc.starting_from(["c"], weights: [('a', weight)]) fails WeightIsNotFinite {}
 }
-
-type Few = Int where 1 <= it <= 3
 
 data Small { levels: Few, rounds: Few, leaders: Few, learn_from: LearnFrom, shortlist: Few? }
 
