@@ -6,8 +6,8 @@ type Ticket = Int where 0 <= it < 8
 
 const lottery = Lottery { prizes: [0.0, 1.0, 2.0, 3.0, 0.0, 1.0, 2.0, 3.0] }
 
-fn leaders_after(capacity: Count, tickets: [Ticket]) -> Leaders<Lottery> {
-  var leaders = Leaders<Lottery>.new(capacity)
+fn leaders_after(capacity: Count, tickets: [Ticket]) -> Leaders<Lottery<F64>> {
+  var leaders = Leaders<Lottery<F64>>.new(capacity)
   for ticket in tickets {
     leaders.offer(play_out(lottery, Weights(), () => F64(ticket) / 8.0))
   }
@@ -15,7 +15,7 @@ fn leaders_after(capacity: Count, tickets: [Ticket]) -> Leaders<Lottery> {
   leaders
 }
 
-fn tickets_of(leaders: Leaders<Lottery>) -> List<Int> {
+fn tickets_of(leaders: Leaders<Lottery<F64>>) -> List<Int> {
   leaders.ranked.map(leader => leader.sequence.moves[0])
 }
 

@@ -42,9 +42,9 @@ pub fn picnic(hints: List<SmallHint> = []) -> Knapsack {
 }
 
 // One move, which is the index of its score.
-pub data Lottery { prizes: List<F64> }
+pub data Lottery<S: Ordered + Copy + Owned> { prizes: List<S> }
 
-pub Lottery is Problem {
+pub Lottery<S: Ordered + Copy + Owned> is Problem {
   fn start(self) -> Int? { none }
 
   fn legal_moves(self, ticket: Int?) -> List<Int> {
@@ -53,7 +53,7 @@ pub Lottery is Problem {
 
   fn play(self, edit ticket: Int?, index: Int) { ticket = index }
   fn key(self, _ticket: Int?, index: Int) -> Int { index }
-  fn score(self, ticket: Int?) -> F64 { @prizes[ticket else panic("play hasn't ended")] }
+  fn score(self, ticket: Int?) -> S { @prizes[ticket else panic("play hasn't ended")] }
 }
 
 // Guess a code of digits, for a point for each one that's right. Blind guessing won't crack it.

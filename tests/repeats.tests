@@ -56,10 +56,13 @@ test "a starting plan that leaves machines idle doesn't freeze the search" {
   expect search.run(() => rng.float()).score >= -125
 }
 
-// Choose 0 or 1 some number of times, and then play any forced moves, which are 1s. The key is the
-// digit, and the score is minus the distance from a number of ones.
-data Digits { choices: Int, forced: Int = 0, target: Int }
+// Choose 0 or 1 some number of times, and then play any forced moves, which are 1s. The score is
+// minus the distance from a number of ones.
+data Digits { choices: Int, forced: Int = 0, target: Int, keys: Keys = :by_digit }
 data Tally { moves: Int = 0, ones: Int = 0 }
+
+// With `shared_zero`, each position's 1 has that position as its key, and every 0 has the key -1.
+type Keys = by_digit | by_position_and_digit | shared_zero
 
 Digits is Problem {
   fn start(self) -> Tally { Tally {} }
@@ -78,7 +81,14 @@ Digits is Problem {
     tally = Tally { moves: tally.moves + 1, ones: tally.ones + digit }
   }
 
-  fn key(self, _tally: Tally, digit: Int) -> Int { digit }
+  fn key(self, tally: Tally, digit: Int) -> Int {
+    match @keys {
+      :by_digit => digit
+      :by_position_and_digit => 10 * tally.moves + digit
+      :shared_zero => if digit == 0 { -1 } else { tally.moves }
+    }
+  }
+
   fn score(self, tally: Tally) -> Int { -(tally.ones - @target).abs() }
 }
 
@@ -124,41 +134,15 @@ test "forced moves don't count as plays of their key" {
   expect weighs(weights, [(1, 0.5), (0, -1.0)])
 }
 
-// The same puzzle, with the pair of position and digit as its key.
-data Placed { digits: Digits }
-
-Placed is Problem {
-  fn start(self) -> Tally { @digits.start() }
-  fn legal_moves(self, tally: Tally) -> List<Int> { @digits.legal_moves(tally) }
-  fn play(self, edit tally: Tally, digit: Int) { @digits.play(edit tally, digit) }
-  fn key(self, tally: Tally, digit: Int) -> (Int, Int) { (tally.moves, digit) }
-  fn score(self, tally: Tally) -> Int { @digits.score(tally) }
-}
-
 test "keys that were played once change in full" {
-  weights = searched(Placed { digits: four_digits }, [0.9, 0.9, 0.9, 0.1]).weights
-  played = [(0, 1), (1, 1), (2, 1), (3, 0)]
-  passed_over = [(0, 0), (1, 0), (2, 0), (3, 1)]
+  problem = Digits { ..four_digits, keys: :by_position_and_digit }
+  weights = searched(problem, [0.9, 0.9, 0.9, 0.1]).weights
+  (played, passed_over) = ([1, 11, 21, 30], [0, 10, 20, 31])
   expect weighs(weights, played.map(key => (key, 0.5)) + passed_over.map(key => (key, -0.5)))
 }
 
-// The same puzzle, where each position's 1 has its own key, and every 0 has the key -1.
-data SharedZero { digits: Digits }
-
-SharedZero is Problem {
-  fn start(self) -> Tally { @digits.start() }
-  fn legal_moves(self, tally: Tally) -> List<Int> { @digits.legal_moves(tally) }
-  fn play(self, edit tally: Tally, digit: Int) { @digits.play(edit tally, digit) }
-
-  fn key(self, tally: Tally, digit: Int) -> Int {
-    if digit == 0 { -1 } else { tally.moves }
-  }
-
-  fn score(self, tally: Tally) -> Int { @digits.score(tally) }
-}
-
 test "where no key was repeated, a weight can fall by more than the rate" {
-  problem = SharedZero { digits: four_digits }
+  problem = Digits { ..four_digits, keys: :shared_zero }
   settings = Settings { ..once, learn_from: each(LearnFrom.all) }
   weights = searched(problem, [0.9, 0.9, 0.9, 0.9], settings).weights
   expect weighs(weights, [(0, 0.5), (1, 0.5), (2, 0.5), (3, 0.5), (-1, -2.0)])
@@ -173,8 +157,8 @@ test "with all leaders, a fall stops at the whole rate, and not at a leader's sh
 }
 
 test "with all leaders, a fall isn't limited unless some key's mean number of plays is over 1" {
-  ones = Sequence<SharedZero> { score: 0, moves: List.filled(8, 1) }
-  problem = SharedZero { digits: Digits { choices: 8, target: 8 } }
+  ones = Sequence<Digits> { score: 0, moves: List.filled(8, 1) }
+  problem = Digits { choices: 8, target: 8, keys: :shared_zero }
 
   // The other leader plays the shared key twice or three times, for a mean of 1 or 1.5.
   (zeros, weight) = each((2, -3.0), (3, -1.0))

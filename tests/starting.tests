@@ -164,10 +164,10 @@ test "a starting score can be infinite but not NaN, and takes the sign of 0 that
   lottery = Lottery { prizes: [nan, -F64.infinity(), -0.0] }
   (score, ticket) = each((nan, 0), (0.0, 0), (nan, 2))
   expect Search.from_sequences(lottery, [
-    Sequence<Lottery> { score, moves: [ticket] },
+    Sequence<Lottery<F64>> { score, moves: [ticket] },
   ]) fails SequenceError.wrong_score(0)
 
-  sequences: List<Sequence<Lottery>> = [
+  sequences: List<Sequence<Lottery<F64>>> = [
     Sequence { score: -F64.infinity(), moves: [1] },
     Sequence { score: 0.0, moves: [2] },
   ]
