@@ -1,5 +1,5 @@
 // What the tests share, apart from the problems in puzzles.tests.
-import rollout { Fraction, Problem, Search, Sequence, Settings }
+import rollout { Fraction, LearnFrom, Problem, Search, Sequence, Settings }
 
 pub const ln_3 = F64(3).ln()
 pub const largest_fraction = 1.0 - F64.epsilon() / 2.0
@@ -10,6 +10,14 @@ pub const once = Settings { levels: 1, rounds: 1 }
 // Types for a test's generated inputs. A learning rate is 10 to the power of an Exponent.
 pub type Few = Int where 1 <= it <= 3
 pub type Exponent = Int where -3 <= it <= 99
+
+// Generated settings, for a search that ends soon.
+pub data Small { levels: Few, rounds: Few, leaders: Few, learn_from: LearnFrom, shortlist: Few? }
+
+pub fn Small.settings(self) -> Settings {
+  Small { levels, rounds, leaders, learn_from, shortlist } = self
+  Settings { levels, rounds, leaders, learn_from, shortlist }
+}
 
 pub data Outcome<P: Problem> { moves: List<P.Move>, weights: Map<P.Key, F64> }
 
@@ -45,4 +53,9 @@ pub fn run_on<P: Problem>(edit search: Search<P>, numbers: [Fraction]) -> Sequen
 pub fn weighs<K: Key + Copy + Owned>(weights: Map<K, F64>, expected: [(K, F64)]) -> Bool {
   weights.size == expected.size
     and expected.all(((key, weight)) => (weights[key] - weight).abs() < 1e-9)
+}
+
+// The weights in their order, for comparing to the last digit.
+pub fn bits_of<P: Problem>(search: Search<P>) -> List<(P.Key, u64)> {
+  search.weights().map((key, weight) => (key, weight.bits()))
 }

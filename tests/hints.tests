@@ -3,7 +3,7 @@ import random
 import rollout { Hint, HintStrength, LearnFrom, Problem, Search, Settings }
 import sim
 import tasks
-import ./helpers { Few, ln_3, once, searched, weighs }
+import ./helpers { Few, bits_of, ln_3, once, searched, weighs }
 import ./puzzles { Menu }
 
 // The chances are 1/4 and 3/4.
@@ -57,7 +57,7 @@ test "a move that has no chance doesn't blur the others', whatever its weight an
   expect searched(menu, [0.26], start: [(0, weight)]).moves == [2]
 }
 
-test "weights stay finite in a whole search at the limits" {
+test "weights stay finite in a whole search with the largest hints and strength" {
   most = F64.max_value()
   start = Map.of_pairs([(0, each(0.0, most, -most)), (1, each(0.0, most, -most)), (2, -most)])
   menu = Menu { courses: [[-1e100, 1e100, 1e100], [1e100, 3e99, -1e100], [-1e100, -1e100, 1.0]] }
@@ -82,8 +82,7 @@ fn history_of(menu: Menu, settings: Settings, start: [i8], seed: u32) -> List<Te
   var history = List<Text>()
   while not search.is_finished() {
     search.step(() => rng.float())
-    bits = search.weights().map((key, weight) => (key, weight.bits()))
-    history.push("{search.leaders().map(leader => leader.moves)} {bits}")
+    history.push("{search.leaders().map(leader => leader.moves)} {bits_of(search)}")
   }
 
   history.push("{rng.next()}")

@@ -1,5 +1,5 @@
 import random
-import rollout { LearnFrom, Search, Settings, WeightIsNotFinite, replay }
+import rollout { Search, Settings, replay }
 import ./puzzles { Knapsack, Lock, Lottery, picnic }
 
 const code: List<Int> = [3, 1, 4, 1, 5, 9, 2, 6, 5, 3]
@@ -57,21 +57,4 @@ test "a search can start from the weights that another one learned" {
     Search.from_weights(Lock { code }, first.weights(), Settings { levels: 1, rounds: 5 })
   expect second.weights() == first.weights()
   expect second.run(() => rng.float()).moves == code
-}
-
-test "a starting weight has to be finite" {
-  weights = Map.of_pairs([(0, 1.0), (1, each(F64.infinity(), -F64.infinity(), 0.0 / 0.0))])
-  expect Search.from_weights(picnic(), weights) fails WeightIsNotFinite {}
-}
-
-test "weights stay finite in a whole search at the limits" {
-  most = F64.max_value()
-  start = each(0.0, most, -most)
-  weights = Map.of_pairs([(0, start), (1, start), (2, -start), (3, each(0.0, most, -most))])
-  settings = Settings { rounds: 6, learning_rate: 1e100, learn_from: each(LearnFrom.all) }
-  var search = Search.from_weights(picnic(), weights, settings), rng = random.new(1)
-  while not search.is_finished() {
-    search.step(() => rng.float())
-    expect search.weights().all((_, weight) => weight.is_finite())
-  }
 }

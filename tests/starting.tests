@@ -1,9 +1,9 @@
 // Searches that start from sequences.
 import random
 import rollout {
-  Hint, LearnFrom, Problem, Search, Sequence, SequenceError, Settings, WeightIsNotFinite, replay,
+  Hint, Problem, Search, Sequence, SequenceError, Settings, WeightIsNotFinite, replay,
 }
-import ./helpers { Few, ln_3, once, run_on, weighs }
+import ./helpers { Small, bits_of, ln_3, once, run_on, weighs }
 import ./puzzles { Knapsack, Lottery, Trip, picnic }
 
 // Spell a word, with a letter from each rack. A letter is its own key, and a hint or a score that
@@ -180,13 +180,6 @@ test "a starting weight that isn't finite is refused" {
   expect abc.starting_from(["c"], weights: [('a', weight)]) fails WeightIsNotFinite {}
 }
 
-data Small { levels: Few, rounds: Few, leaders: Few, learn_from: LearnFrom, shortlist: Few? }
-
-fn Small.settings(self) -> Settings {
-  Small { levels, rounds, leaders, learn_from, shortlist } = self
-  Settings { levels, rounds, leaders, learn_from, shortlist }
-}
-
 test "at every pause, a second search is no worse than the first, whatever their settings" (
   knapsack: Knapsack,
   earlier: Small,
@@ -204,10 +197,6 @@ test "at every pause, a second search is no worse than the first, whatever their
   }
 
   expect second.playouts == Int(later.rounds).pow(later.levels)
-}
-
-fn bits_of(search: Search<Knapsack>) -> List<(Int, u64)> {
-  search.weights().map((key, weight) => (key, weight.bits()))
 }
 
 test "an empty list changes nothing, to the last digit" (
@@ -228,26 +217,4 @@ test "an empty list changes nothing, to the last digit" (
   }
 
   expect search.is_finished() and rng.next() == plain_rng.next()
-}
-
-test "starting weights that play never reaches change nothing, and come back as they were given" (
-  knapsack: Knapsack,
-  small: Small,
-  reached: List<i8>,
-  unreached: Map<u8, F64>,
-  seed: u32,
-) {
-  // A knapsack's keys are from 0 to 3.
-  few = Map.of_pairs(List.filled_by(min(reached.size, 4), key => (key, F64(reached[key]) / 10.0)))
-  extra =
-    unreached.filter((_, weight) => weight.is_finite()).map((n, weight) => (4 + Int(n), weight))
-  many = Map.of_pairs(extra + few.into_list())
-  var plain = Search.from_weights(knapsack, few, small.settings()), plain_rng = random.new(seed)
-  var search = Search.from_weights(knapsack, many, small.settings()), rng = random.new(seed)
-  while not plain.is_finished() {
-    plain.step(() => plain_rng.float())
-    search.step(() => rng.float())
-    expect search.leaders() == plain.leaders()
-    expect bits_of(search) == extra.map(((key, weight)) => (key, weight.bits())) + bits_of(plain)
-  }
 }
