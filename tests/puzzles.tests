@@ -94,6 +94,27 @@ pub Menu is Problem {
   fn score(self, meal: List<Int>) -> Int { meal.sum() }
 }
 
+// Spell a word, with a letter from each rack. A letter is its own key, and a hint or a score that
+// isn't listed is 0.
+pub data Spelling {
+  racks: List<Text>,
+  scores: List<(Text, Int)> = [],
+  hints: List<(Char, F64)> = [],
+}
+
+pub Spelling is Problem {
+  fn start(self) -> Text { "" }
+  fn legal_moves(self, word: Text) -> List<Char> { @racks.get(word.size)?.char_list() else [] }
+  fn play(self, edit word: Text, letter: Char) { word.push_char(letter) }
+  fn key(self, _word: Text, letter: Char) -> Char { letter }
+
+  fn move_hint(self, _word: Text, letter: Char) -> Hint {
+    Map.of_pairs(@hints).get(letter) else 0.0
+  }
+
+  fn score(self, word: Text) -> Int { Map.of_pairs(@scores).get(word) else 0 }
+}
+
 // A round trip from stop 0, whose hint is minus the distance to the next stop.
 pub data Trip { stops: Size }
 pub data Route { at: Int, unvisited: List<Int>, length: F64 }

@@ -2,7 +2,7 @@
 import random
 import rollout { Search, Settings, replay }
 import ./helpers { ln_3, once, searched, weighs }
-import ./puzzles { Menu, Trip }
+import ./puzzles { Menu, Spelling, Trip }
 
 test "the options are the moves with the highest hints, in their order, and ties go to the earlier" {
   menu = Menu { courses: [[1.0, 5.0, 1.0, 0.0, 1.0]] }
@@ -26,6 +26,11 @@ test "if all of the hints tie, the first moves get the places" {
   menu = Menu { courses: [each([0.0, 0.0, 0.0], [-0.0, -0.0, 0.0], [1e100, 1e100, 1e100])] }
   outcome = searched(menu, [0.99], Settings { ..once, shortlist: 2 })
   expect outcome.moves == [1] and weighs(outcome.weights, [(0, -0.5), (1, 0.5)])
+}
+
+test "a move that's listed twice can take two places, and the choice between them isn't forced" {
+  outcome = searched(Spelling { racks: ["aab"] }, [0.9], Settings { ..once, shortlist: 2 })
+  expect outcome.moves == ['a'] and outcome.weights == Map.of_pairs([('a', 0.0)])
 }
 
 test "a shortlist with room for every move changes nothing" {

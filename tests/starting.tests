@@ -1,27 +1,10 @@
 // Searches that start from sequences.
 import random
-import rollout {
-  Hint, Problem, Search, Sequence, SequenceError, Settings, WeightIsNotFinite, replay,
-}
+import rollout { Problem, Search, Sequence, SequenceError, Settings, WeightIsNotFinite, replay }
+import sim
+import tasks
 import ./helpers { Small, bits_of, ln_3, once, run_on, weighs }
-import ./puzzles { Knapsack, Lottery, Trip, picnic }
-
-// Spell a word, with a letter from each rack. A letter is its own key, and a hint or a score that
-// isn't listed is 0.
-data Spelling { racks: List<Text>, scores: List<(Text, Int)>, hints: List<(Char, F64)> = [] }
-
-Spelling is Problem {
-  fn start(self) -> Text { "" }
-  fn legal_moves(self, word: Text) -> List<Char> { @racks.get(word.size)?.char_list() else [] }
-  fn play(self, edit word: Text, letter: Char) { word.push_char(letter) }
-  fn key(self, _word: Text, letter: Char) -> Char { letter }
-
-  fn move_hint(self, _word: Text, letter: Char) -> Hint {
-    Map.of_pairs(@hints).get(letter) else 0.0
-  }
-
-  fn score(self, word: Text) -> Int { Map.of_pairs(@scores).get(word) else 0 }
-}
+import ./puzzles { Knapsack, Lottery, Spelling, Trip, picnic }
 
 const abc = Spelling { racks: ["abc"], scores: [("a", 1), ("b", 2), ("c", 3)] }
 
@@ -178,6 +161,29 @@ test "a starting score can be infinite but not NaN, and takes the sign of 0 that
 test "a starting weight that isn't finite is refused" {
   weight = each(0.0 / 0.0, F64.infinity())
   expect abc.starting_from(["c"], weights: [('a', weight)]) fails WeightIsNotFinite {}
+}
+
+test "a wrong score is reported ahead of a weight that isn't finite" {
+  pair = Spelling { racks: ["ab"] }
+  weights = Map.of_pairs([('a', F64.infinity())])
+  wrong = Sequence<Spelling> { score: 1, moves: ['a'] }
+  expect Search.from_sequences(pair, [wrong], once, weights) fails SequenceError.wrong_score(0)
+  right = Sequence<Spelling> { score: 0, moves: ['a'] }
+  expect Search.from_sequences(pair, [right], once, weights) fails WeightIsNotFinite {}
+}
+
+// Makes a search that starts from "ax", and returns its leaders before any playout.
+fn start_alone(hint_of_y: F64) -> List<Text> {
+  tasks.isolated(() => {
+    problem = Spelling { racks: ["ab", "xy"], hints: [('y', hint_of_y)] }
+    words_of(problem.starting_from(["ax"], Settings { ..once, hint_strength: 0.0 }))
+  })
+}
+
+test "a hint that's out of range beside a starting move panics when the search is made" {
+  sim.allow_panics(1)
+  expect start_alone(1e100) == ["ax"]
+  expect start_alone(1e101) fails tasks.StopReport { .. }
 }
 
 test "at every pause, a second search is no worse than the first, whatever their settings" (

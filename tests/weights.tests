@@ -1,8 +1,35 @@
 // The weights that a search starts from, and those that it returns.
 import random
 import rollout { LearnFrom, Search, Settings, WeightIsNotFinite }
-import ./helpers { Small, bits_of }
-import ./puzzles { Knapsack, picnic }
+import ./helpers { Small, bits_of, once, searched }
+import ./puzzles { Knapsack, Spelling, picnic }
+
+const pair = Spelling { racks: ["ab"] }
+
+test "the starting keys come back in their order, and then the others as they were met" {
+  outcome = searched(Spelling { racks: ["ab", "cd"] }, [0.9, 0.9], start: [('z', 7.0), ('d', 0.0)])
+  expect outcome.moves == ['b', 'd']
+  expect outcome.weights.into_list()
+    == [('z', 7.0), ('d', 0.5), ('a', -0.5), ('b', 0.5), ('c', -0.5)]
+}
+
+test "a nudge is lost on weights of 1e17" {
+  start: List<(Char, F64)> = [('a', 1e17), ('b', 1e17)]
+  outcome = searched(pair, [0.9], start: start)
+  expect outcome.moves == ['b'] and outcome.weights.into_list() == start
+}
+
+test "a search, its copy and the Map that it returned each have their own weights" {
+  var search = Search.from_weights(pair, Map.of_pairs([('a', 2.0), ('b', 2.0)]), once)
+  var fork = copy search, returned = search.weights()
+  returned['a'] = 100.0
+
+  search.step(() => 0.9)
+  expect search.weights().values() == [1.5, 2.5] and fork.weights().values() == [2.0, 2.0]
+  fork.step(() => 0.1)
+  expect fork.weights().values() == [2.5, 1.5] and search.weights().values() == [1.5, 2.5]
+  expect returned.values() == [100.0, 2.0]
+}
 
 test "a starting weight has to be finite" {
   weights = Map.of_pairs([(0, 1.0), (1, each(F64.infinity(), -F64.infinity(), 0.0 / 0.0))])
