@@ -9,7 +9,7 @@ const lottery = Lottery { prizes: [0.0, 1.0, 2.0, 3.0, 0.0, 1.0, 2.0, 3.0] }
 fn leaders_after(capacity: Count, tickets: [Ticket]) -> Leaders<Lottery<F64>> {
   var leaders = Leaders<Lottery<F64>>.new(capacity)
   for ticket in tickets {
-    leaders.offer(play_out(lottery, Weights(), () => F64(ticket) / 8.0))
+    leaders.offer(play_out(lottery, Weights(), () => F64(ticket) / 8.0, 1.0, none))
   }
 
   leaders

@@ -26,8 +26,8 @@ pub fn play_out<P: Problem>(
   problem: P,
   weights: Weights<P.Key>,
   random: fn() -> Fraction,
-  strength: HintStrength = 1.0,
-  shortlist: Count? = none,
+  strength: HintStrength,
+  shortlist: Count?,
 ) -> Playout<P> fails ScoreIsNan {
   claim if succeeds { result.sequence.is_comparable() }
   claim if succeeds { earns(problem, result.sequence.moves, result.sequence.score) }

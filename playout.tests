@@ -4,27 +4,35 @@ import ./problem { replay }
 import ./tests/helpers { Few }
 import ./tests/puzzles { Knapsack, Lottery, Menu, picnic }
 
+fn sequence_of<P: Problem>(
+  problem: P,
+  weights: Weights<P.Key>,
+  random: fn() -> Fraction,
+) -> Sequence<P> {
+  play_out(problem, weights, random, strength: 1.0, shortlist: none).sequence
+}
+
 test "a playout replays to its score" (knapsack: Knapsack, seed: u32) {
   var rng = random.new(seed)
-  sequence = play_out(knapsack, Weights(), () => rng.float()).sequence
+  sequence = sequence_of(knapsack, Weights(), () => rng.float())
   expect replay(knapsack, sequence.moves) == sequence.score
 }
 
 test "the random numbers decide the moves" {
-  expect play_out(picnic(), Weights(), () => 0.0).sequence.moves == [0, 1, 5]
-  expect play_out(picnic(), Weights(), () => 0.99).sequence.moves == [5, 4, 3]
+  expect sequence_of(picnic(), Weights(), () => 0.0).moves == [0, 1, 5]
+  expect sequence_of(picnic(), Weights(), () => 0.99).moves == [5, 4, 3]
 }
 
 test "a heavy key is played whenever it can be" {
   // Only item 2 has the key 0, and only item 1 has the key 3.
   weights = Weights(Map.of_pairs([(0, 200.0), (3, 100.0)]))
-  expect play_out(picnic(), weights, () => each(0.01, 0.99)).sequence.moves[..2] == [2, 1]
+  expect sequence_of(picnic(), weights, () => each(0.01, 0.99)).moves[..2] == [2, 1]
 }
 
 test "a score may be infinite, but not NaN" {
   lottery = Lottery { prizes: [-F64.infinity(), 0.0 / 0.0] }
-  expect play_out(lottery, Weights(), () => 0.0).sequence.score == -F64.infinity()
-  expect play_out(lottery, Weights(), () => 0.5) fails ScoreIsNan {}
+  expect sequence_of(lottery, Weights(), () => 0.0).score == -F64.infinity()
+  expect sequence_of(lottery, Weights(), () => 0.5) fails ScoreIsNan {}
 }
 
 test "retracing a playout's sequence gives the same playout" (
@@ -33,7 +41,7 @@ test "retracing a playout's sequence gives the same playout" (
   seed: u32,
 ) {
   var rng = random.new(seed)
-  played = play_out(knapsack, Weights(), () => rng.float(), shortlist: shortlist)
+  played = play_out(knapsack, Weights(), () => rng.float(), 1.0, shortlist)
   retraced = retrace(knapsack, played.sequence, shortlist)
   expect retraced.sequence == played.sequence and retraced.trail == played.trail
 }

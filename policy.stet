@@ -29,6 +29,9 @@ pub type Weights<K: Key + Copy + Owned> {
   starting: Frozen<Map<K, F64>>,
   // The keys that a nudge has touched. Their weights take the place of any starting ones.
   learned: Map<K, F64>,
+  // Room for a nudge to add up a number for each learned key. It means nothing between nudges. It's
+  // kept because a nudge touches few of the keys, and a Map of just those is much slower.
+  scratch: List<F64> = [],
 }
 
 pub fn Weights.new(take starting: Map<K, F64> = Map()) -> Weights<K> {
@@ -47,6 +50,11 @@ pub fn Weights.to_map(self) -> Map<K, F64> {
   var all = copy @starting.value
   for key, weight in @learned { all[key] = weight }
   all
+}
+
+// Returns the key's position in `learned`. If it's new there, it's added at the weight that it has.
+inline fn Weights.position_of(edit self, key: K) -> Size {
+  @learned.position(key) else @learned.position_or_insert(key, @starting.get(key) else 0.0)
 }
 
 // The choices that were made in some play, so that learning from it needn't play it again.
@@ -139,67 +147,104 @@ pub inline fn Chooser.choose<K: Key + Copy + Owned, T>(
 
 pub fn Chooser.into_trail(take self) -> Trail<K> { @trail }
 
-// Shifts weight toward the trail's choices. At each one, every other key hands the chosen key a
-// share of the rate that's equal to its chance.
-//
-// The trail may hold the choices of several sequences. If they played a key more than once on
-// average, its change is divided by that mean, or else its many gains would overshoot. No weight
-// then falls by more than `max_fall`, or else a key that they kept passing over would be lost to
-// the search.
+// Shifts weight toward the choices in a trail, which holds those of this many sequences. Each
+// sequence gets an equal share of the rate.
 pub fn nudge<K: Key + Copy + Owned>(
   edit weights: Weights<K>,
   trail: Trail<K>,
+  sequences: Size,
   rate: LearningRate,
-  max_fall: LearningRate,
-  strength: HintStrength = 1.0,
-  sequences: Size = 1,
+  strength: HintStrength,
 ) {
   require sequences >= 1
 
-  edit learned = weights.learned
-  positions = trail.keys.map(key => {
-    learned.position(key) else learned.position_or_insert(key, weights.starting.get(key) else 0.0)
-  })
+  // From here on, each key in the trail is known by its position in the weights.
+  positions = trail.keys.map(key => weights.position_of(key))
+  weights.scratch.grow_to(weights.learned.size, 0.0)
+  repeats = find_repeats(edit weights.scratch, trail, positions, sequences)
 
-  // A key may come up in several choices, so all of the old weights are read before any changes.
-  before = positions.map(position => learned.value_at(position))
+  edit changes = weights.scratch
+  share = share_of(rate, sequences)
+  add_up_changes(edit changes, weights.learned, trail, positions, share, strength)
+  if not repeats.is_empty() { damp(edit changes, positions, repeats, rate) }
+  apply(edit weights.learned, edit changes, positions)
+}
 
-  // For now the map holds a sum for each key, which saves looking it up in a second one. The first
-  // is of its plays. Reading that sets it back to 0, so a key is only listed once.
-  for position in positions { learned.value_at(position) = 0.0 }
-  for choice in trail.choices { learned.value_at(positions[choice.chosen]) += 1.0 }
-  var repeated = List<(Size, F64)>()
+// A key that the sequences played more than once on average. It's the trail's key at this index.
+type Repeat { at: Size, mean_plays: F64 }
+
+inline fn find_repeats<K: Key + Copy + Owned>(
+  edit plays: [F64],
+  trail: Trail<K>,
+  positions: [Size],
+  sequences: Size,
+) -> List<Repeat> {
+  for choice in trail.choices { plays[positions[choice.chosen]] = 0.0 }
+  for choice in trail.choices { plays[positions[choice.chosen]] += 1.0 }
+  var repeats = List<Repeat>()
   for choice in trail.choices {
-    plays = replace(edit learned.value_at(positions[choice.chosen]), 0.0)
-    if plays > F64(sequences) { repeated.push((choice.chosen, plays / F64(sequences))) }
+    // A count is cleared as it's read, so that its key is only listed once.
+    count = replace(edit plays[positions[choice.chosen]], 0.0)
+    if count > F64(sequences) {
+      repeats.push(Repeat { at: choice.chosen, mean_plays: count / F64(sequences) })
+    }
   }
 
-  // Its changes are added up from 0, since large ones that cancel out would round its weight away.
-  var odds = copy before
+  repeats
+}
+
+// At each choice, every other key hands the chosen one `share` times its chance. Changes are added
+// up apart from the weights, since large ones that cancel out would round a weight away.
+internal inline fn add_up_changes<K: Key + Copy + Owned>(
+  edit changes: [F64],
+  weights: Map<K, F64>,
+  trail: Trail<K>,
+  positions: [Size],
+  share: LearningRate,
+  strength: HintStrength,
+) {
+  require positions.size == trail.keys.size
+  require every position in positions { position < min(changes.size, weights.size) }
+
+  for position in positions { changes[position] = 0.0 }
+  var odds = positions.map(position => weights.value_at(position))
   for choice in trail.choices {
     if choice.to <= trail.hints.size {
       add_hints(edit odds[choice.from..choice.to], trail.hints[choice.from..choice.to], strength)
     }
 
-    share_per_odds = rate / weights_to_odds(edit odds[choice.from..choice.to])
+    share_per_odds = share / weights_to_odds(edit odds[choice.from..choice.to])
     chosen = positions[choice.chosen]
+    var chosen_change = changes[chosen]
     for at in choice.from..choice.to {
       if positions[at] == chosen { continue }
-      share = odds[at] * share_per_odds
-      learned.value_at(positions[at]) -= share
-      learned.value_at(chosen) += share
+      handed = odds[at] * share_per_odds
+      changes[positions[at]] -= handed
+      chosen_change += handed
     }
-  }
 
-  for (at, mean_plays) in repeated { learned.value_at(positions[at]) /= mean_plays }
-  if not repeated.is_empty() {
-    for position in positions {
-      if learned.value_at(position) < -max_fall { learned.value_at(position) = -max_fall }
-    }
+    changes[chosen] = chosen_change
   }
+}
 
-  after = List.filled_by(positions.size, at => before[at] + learned.value_at(positions[at]))
-  for at, position in positions { learned.value_at(position) = after[at] }
+// A repeated key's many gains would overshoot, so its change is divided by its plays. And a key
+// that was passed over each time would be lost to the search, so none falls by more than the rate.
+inline fn damp(edit changes: [F64], positions: [Size], repeats: [Repeat], rate: LearningRate) {
+  for repeat in repeats { changes[positions[repeat.at]] /= repeat.mean_plays }
+  for position in positions {
+    if changes[position] < -rate { changes[position] = -rate }
+  }
+}
+
+inline fn apply<K: Key + Copy + Owned>(
+  edit weights: Map<K, F64>,
+  edit changes: [F64],
+  positions: [Size],
+) {
+  // A position may be listed again, so its change gives way to -0.0, which alters no weight's bits.
+  for position in positions {
+    weights.value_at(position) += replace(edit changes[position], -0.0)
+  }
 }
 
 // Replaces each option's weight with how far its weight + strength * hint is from the favorite's.

@@ -32,7 +32,7 @@ fn nudged(
   sequences: Count = 1,
 ) -> Map<Char, F64> {
   var next = Weights(weights)
-  nudge(edit next, trail, share_of(rate, sequences), max_fall: rate, sequences: sequences)
+  nudge(edit next, trail, sequences, rate, 1.0)
   next.to_map()
 }
 

@@ -1,6 +1,6 @@
 // This file is only here for its proofs. It has no `pub module` line, so users can't import it.
 import ./playout
-import ./policy { Chooser }
+import ./policy { Chooser, HintStrength, LearningRate, Trail, Weights }
 import ./rollout { Fraction, Hint, Problem, Search, Sequence, Settings }
 
 // The prover's own sample problem has tame moves and scores. This one has floats for both, so a
@@ -161,4 +161,22 @@ pub fn step_once(edit search: Search<Unruly>, edit numbers: List<Fraction>) {
   }
 
   search.step(() => numbers.pop() else 0.0)
+}
+
+// A nudge toward one sequence is at the whole rate, and one toward several gives each an equal
+// share.
+pub fn nudge_once(
+  edit weights: Weights<Int>,
+  trail: Trail<Int>,
+  sequences: Size,
+  rate: LearningRate,
+  strength: HintStrength,
+) {
+  require sequences >= 1
+  claim policy.add_up_changes<Int>.calls.size == 1
+  claim before policy.add_up_changes<Int>(_, _, _, _, share, _) {
+    identical(share, if sequences == 1 { rate } else { rate / F64(sequences) })
+  }
+
+  policy.nudge(edit weights, trail, sequences, rate, strength)
 }

@@ -483,8 +483,7 @@ fn learn<P: Problem>(edit weights: Weights<P.Key>, from: Leaders<P>, settings: S
 
   (rate, strength) = (settings.learning_rate, settings.hint_strength)
   match settings.learn_from {
-    :best =>
-      policy.nudge(edit weights, from.ranked[0].trail, rate, max_fall: rate, strength: strength)
+    :best => policy.nudge(edit weights, from.ranked[0].trail, 1, rate, strength)
     :all_leaders => {
       // They share one nudge. If each had its own, the last would count for the most.
       var trail = Trail<P.Key>.new()
@@ -494,15 +493,7 @@ fn learn<P: Problem>(edit weights: Weights<P.Key>, from: Leaders<P>, settings: S
         trail.extend(leader.trail)
       }
 
-      share = policy.share_of(rate, from.ranked.size)
-      policy.nudge(
-        edit weights,
-        trail,
-        share,
-        max_fall: rate,
-        strength: strength,
-        sequences: from.ranked.size,
-      )
+      policy.nudge(edit weights, trail, from.ranked.size, rate, strength)
     }
   }
 }
@@ -557,14 +548,8 @@ spec fn is_learned<P: Problem>(
 
   if from.ranked.is_empty() { return false }
   identical(weights, match settings.learn_from {
-    :best => nudged(had, from.ranked[0].trail, settings.learning_rate, settings, sequences: 1)
-    :all_leaders => nudged(
-      had,
-      trail_of_all(from.ranked),
-      policy.share_of(settings.learning_rate, from.ranked.size),
-      settings,
-      sequences: from.ranked.size,
-    )
+    :best => nudged(had, from.ranked[0].trail, 1, settings)
+    :all_leaders => nudged(had, trail_of_all(from.ranked), from.ranked.size, settings)
   })
 }
 
@@ -584,14 +569,13 @@ fn extended<K: Key + Copy + Owned>(trail: Trail<K>, other: Trail<K>) -> Trail<K>
 fn nudged<K: Key + Copy + Owned>(
   weights: Weights<K>,
   trail: Trail<K>,
-  share: LearningRate,
-  settings: Settings,
   sequences: Size,
+  settings: Settings,
 ) -> Weights<K> {
   require sequences >= 1
 
   var next = copy weights
-  policy.nudge(edit next, trail, share, settings.learning_rate, settings.hint_strength, sequences)
+  policy.nudge(edit next, trail, sequences, settings.learning_rate, settings.hint_strength)
   next
 }
 
