@@ -277,7 +277,9 @@ fn weights_to_odds(edit values: [F64]) -> F64 {
   }
 
   for edit value in values {
-    value = (value - heaviest).exp()
+    // The call of `exp` is the slowest part of a search, so it's skipped where it would return 1.
+    gap = value - heaviest
+    value = if gap == 0.0 { 1.0 } else { gap.exp() }
     total += value
   }
 
