@@ -1,8 +1,9 @@
 // Plays one sequence from the start to the end, at random or by moves that are given.
 
-import ./policy { Chooser, Count, Fraction, Hint, HintStrength, Trail, Weights }
+import ./options { Options, hints_of }
+import ./policy { Chooser, Count, Fraction, HintStrength, Trail, Weights }
 import ./problem { Problem, earns, is_complete, is_legal, state_after }
-import ./shortlist { count_ahead, shortlisted }
+import ./shortlist { count_ahead }
 
 // Moves that play a problem to its end, and what they score.
 pub data Sequence<P: Problem> { score: P.Score, moves: List<P.Move> }
@@ -73,28 +74,16 @@ fn choose_move<P: Problem>(
   claim result < legal.size
   claim has_a_place(problem, state, legal, legal[result], shortlist)
 
-  if shortlist is some(places) and places < legal.size {
-    hints = hints_of(problem, state, legal)
-    options = shortlisted(hints, places)
-    chosen = chooser.choose(
-      options,
-      index => problem.key(state, legal[index]),
-      index => hints[index],
-      weights,
-      strength,
-      random,
-    )
-    return options[chosen]
-  }
-
-  chooser.choose(
-    legal,
-    move => problem.key(state, move),
-    move => problem.move_hint(state, move),
+  options = Options<P>.new(problem, state, legal, shortlist)
+  chosen = chooser.choose(
+    options.count(),
+    at => options.key(at),
+    at => options.hint(at),
     weights,
     strength,
     random,
   )
+  options.index(chosen)
 }
 
 // Follows a sequence that was found some other way, so that it can be ranked and learned from just
@@ -130,29 +119,18 @@ fn retrace_move<P: Problem>(
   shortlist: Count?,
 ) {
   legal = problem.legal_moves(state)
-  if legal.size <= 1 { return }
-  hints = hints_of(problem, state, legal)
-  options = shortlisted(hints, shortlist else legal.size)
-  if options.size == 1 { return }
-  first = options.find_where(index => legal[index] == move) else return
-
-  // Equal moves can still have different keys, as 0.0 and -0.0 may.
-  key = problem.key(state, move)
-  exact =
-    options.find_where(index => legal[index] == move and problem.key(state, legal[index]) == key)
-  trail.add_choice(
-    options.map(index => problem.key(state, legal[index])),
-    options.map(index => hints[index]),
-    exact else first,
+  options = Options<P>.new(problem, state, legal, shortlist)
+  first = options.find(move, _ => true) else return
+  _ = trail.add_choice(
+    options.count(),
+    at => options.key(at),
+    at => options.hint(at),
+    (keys, _) => {
+      // Equal moves can still have different keys, as 0.0 and -0.0 may.
+      key = problem.key(state, move)
+      options.find(move, at => keys[at] == key) else first
+    },
   )
-}
-
-// The claims call this too. They can't have a closure that may panic, as a user's hint may, and the
-// prover doesn't always see that two lists of hints agree.
-fn hints_of<P: Problem>(problem: P, state: P.State, legal: [P.Move]) -> List<Hint> {
-  claim result.size == legal.size
-
-  legal.map(move => problem.move_hint(state, move))
 }
 
 // The package's only two panics. They have names so that proved.stet can rule out all others.

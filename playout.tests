@@ -50,7 +50,7 @@ test "a retraced move leaves no trail if it's forced or off the shortlist" {
   menu = Menu { courses: [[5.0], [2.0, 1.0, 0.0], [3.0, 0.0, 4.0]] }
   sequence = Sequence<Menu> { score: 4, moves: [0, 2, 2] }
   var last_only = Trail<Int>.new()
-  last_only.add_choice([0, 2], [3.0, 4.0], 1)
+  _ = last_only.add_choice(2, option => [0, 2][option], option => [3.0, 4.0][option], (_, _) => 1)
   expect retrace(menu, sequence, 2).trail == last_only
   expect retrace(menu, sequence, 1).trail == Trail<Int>.new()
 }

@@ -71,26 +71,41 @@ type Choice { from: Size, to: Size, chosen: Size } where from <= chosen < to
 
 pub fn Trail.new() -> Trail<K> { Trail {} }
 
-// Adds a choice that was made without a Chooser. Each of its options has a key and a hint.
-pub fn Trail.add_choice(edit self, keys: [K], hints: [Hint], chosen: Size) {
-  require chosen < keys.size
+// Adds a choice among this many options, and returns the one that `pick` takes, given their keys
+// and hints. It's inline so that the closures' indexes can be
+// proved.
+pub inline fn Trail.add_choice(
+  edit self,
+  count: Size,
+  key_of: fn(Size) -> K,
+  hint_of: fn(Size) -> Hint,
+  pick: fn([K], [Hint]) -> Size,
+) -> Size {
+  require count >= 1
+  claim result < count
+
+  // There's nothing to pick, or to learn from, if a move is forced.
+  if count == 1 { return 0 }
 
   from = @keys.size
-  @keys.extend(keys)
-  if hints.any(hint => hint != 0.0) {
-    @hints.grow_to(from, 0.0)
-    @hints.extend(hints)
+  edit keys = @keys
+  keys.reserve(count)
+  for option in 0..count {
+    set_hint(edit @hints, from + option, hint_of(option), end: from + count)
+    keys.push(key_of(option))
   }
 
-  @choices.push(Choice { from, to: @keys.size, chosen: from + chosen })
+  to = @keys.size
+  picked = pick(@keys[from..to], @hints_between(from, to))
+  @choices.push(Choice { from, to, chosen: from + picked })
+  picked
 }
 
 pub fn Trail.extend(edit self, other: Trail<K>) {
   offset = @keys.size
   @keys.extend(other.keys)
-  if not other.hints.is_empty() {
-    @hints.grow_to(offset, 0.0)
-    @hints.extend(other.hints)
+  for at, hint in other.hints {
+    set_hint(edit @hints, offset + at, hint, end: offset + other.hints.size)
   }
 
   for Choice { from, to, chosen } in other.choices {
@@ -98,51 +113,44 @@ pub fn Trail.extend(edit self, other: Trail<K>) {
   }
 }
 
+// Gives the key at this index its hint. Unless that's 0, every key before `end` then has one. It
+// isn't a method, since an unoptimized build would test the Trail's `where` on every call.
+inline fn set_hint(edit hints: List<Hint>, at: Size, hint: Hint, end: Size) {
+  if hint == 0.0 { return }
+  hints.grow_to(end, 0.0)
+  hints[at] = hint
+}
+
+// Returns the hints of a choice's options. That may be empty, if they're all 0.
+inline fn Trail.hints_between(self, from: Size, to: Size) -> [Hint] {
+  if to <= @hints.size { @hints[from..to] } else { [] }
+}
+
 // Makes weighted random choices, and keeps a trail of them.
 pub type Chooser<K: Key + Copy + Owned> { trail: Trail<K> = Trail {}, odds: List<F64> = [] }
 
 pub fn Chooser.new() -> Chooser<K> { Chooser {} }
 
-// Returns the index of one of the options. It's inline so that the closures' indexes can be proved.
-pub inline fn Chooser.choose<K: Key + Copy + Owned, T>(
+// Returns one of this many options, which are numbered from 0.
+pub inline fn Chooser.choose(
   edit self,
-  options: [T],
-  key_of: fn(T) -> K,
-  hint_of: fn(T) -> Hint,
+  count: Size,
+  key_of: fn(Size) -> K,
+  hint_of: fn(Size) -> Hint,
   weights: Weights<K>,
   strength: HintStrength,
   random: fn() -> Fraction,
 ) -> Size {
-  require not options.is_empty()
-  claim result < options.size
+  require count >= 1
+  claim result < count
 
-  // There's nothing to learn from a forced move.
-  if options.size == 1 { return 0 }
-
-  from = @trail.keys.size
-  @odds.clear()
-  for option in options {
-    hint = hint_of(option)
-    if hint != 0.0 {
-      @trail.hints.grow_to(@trail.keys.size, 0.0)
-      @trail.hints.push(hint)
-    }
-
-    key = key_of(option)
-    @odds.push(weights.of(key))
-    @trail.keys.push(key)
-  }
-
-  to = @trail.keys.size
-  if @trail.hints.size > from {
-    @trail.hints.grow_to(to, 0.0)
-    add_hints(edit @odds, @trail.hints[from..to], strength)
-  }
-
-  total = weights_to_odds(edit @odds)
-  index = index_at(@odds, random() * total)
-  @trail.choices.push(Choice { from, to, chosen: from + index })
-  index
+  edit odds = @odds
+  @trail.add_choice(count, key_of, hint_of, (keys, hints) => {
+    odds.clear()
+    for key in keys { odds.push(weights.of(key)) }
+    total = weights_to_odds(edit odds, hints, strength)
+    index_at(odds, random() * total)
+  })
 }
 
 pub fn Chooser.into_trail(take self) -> Trail<K> { @trail }
@@ -209,11 +217,8 @@ internal inline fn add_up_changes<K: Key + Copy + Owned>(
   for position in positions { changes[position] = 0.0 }
   var odds = positions.map(position => weights.value_at(position))
   for choice in trail.choices {
-    if choice.to <= trail.hints.size {
-      add_hints(edit odds[choice.from..choice.to], trail.hints[choice.from..choice.to], strength)
-    }
-
-    share_per_odds = share / weights_to_odds(edit odds[choice.from..choice.to])
+    hints = trail.hints_between(choice.from, choice.to)
+    share_per_odds = share / weights_to_odds(edit odds[choice.from..choice.to], hints, strength)
     chosen = positions[choice.chosen]
     var chosen_change = changes[chosen]
     for at in choice.from..choice.to {
@@ -267,10 +272,11 @@ fn add_hints(edit values: [F64], hints: [Hint], strength: HintStrength) {
 }
 
 // Replaces each weight with its odds, and returns their total. The heaviest gets odds of 1, so that
-// nothing overflows and the total is never 0.
-fn weights_to_odds(edit values: [F64]) -> F64 {
-  require not values.is_empty()
+// nothing overflows and the total is never 0. No hints at all are the same as hints of 0.
+fn weights_to_odds(edit values: [F64], hints: [Hint], strength: HintStrength) -> F64 {
+  require not values.is_empty(), hints.is_empty() or hints.size == values.size
 
+  if not hints.is_empty() { add_hints(edit values, hints, strength) }
   var heaviest = values[0], total = 0.0
   for weight in values {
     if weight > heaviest { heaviest = weight }

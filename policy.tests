@@ -1,16 +1,14 @@
 import ./tests/helpers { Exponent, largest_fraction }
 
+// Chooses among options that have these keys, and no hints.
+fn Chooser.choose_key(edit self, keys: [K], weights: Weights<K>, random: fn() -> Fraction) -> Size {
+  @choose(keys.size, option => keys[option], _ => 0.0, weights, 1.0, random)
+}
+
 fn choice_among(weights: [F64], fraction: Fraction) -> Size {
   keys = List.filled_by(weights.size, key => key)
   var chooser = Chooser<Int>.new()
-  chooser.choose(
-    keys,
-    key => key,
-    _ => 0.0,
-    Weights(Map.of(keys, key => (key, weights[key]))),
-    1.0,
-    () => fraction,
-  )
+  chooser.choose_key(keys, Weights(Map.of(keys, key => (key, weights[key]))), () => fraction)
 }
 
 // Each choice is its options' keys, and the index of the one that was taken.
@@ -53,22 +51,15 @@ test "an option with no chance is never taken, even at the ends of the range" {
 test "a key that has no entry weighs 0" {
   weights = Weights(Map.of_pairs([('a', 0.0)]))
   var chooser = Chooser<Char>.new()
-  expect chooser.choose(['a', 'b'], key => key, _ => 0.0, weights, 1.0, () => 0.499) == 0
-  expect chooser.choose(['a', 'b'], key => key, _ => 0.0, weights, 1.0, () => 0.5) == 1
+  expect chooser.choose_key(['a', 'b'], weights, () => 0.499) == 0
+  expect chooser.choose_key(['a', 'b'], weights, () => 0.5) == 1
 }
 
 test "the trail has each choice that wasn't forced" {
   var chooser = Chooser<Char>.new()
-  _ = chooser.choose(['a', 'b'], key => key, _ => 0.0, Weights(), 1.0, () => 0.9)
-  _ = chooser.choose(
-    ['c'],
-    key => key,
-    _ => 0.0,
-    Weights(),
-    1.0,
-    () => panic("a forced move needs no random number"),
-  )
-  _ = chooser.choose(['d', 'a', 'e'], key => key, _ => 0.0, Weights(), 1.0, () => 0.5)
+  _ = chooser.choose_key(['a', 'b'], Weights(), () => 0.9)
+  _ = chooser.choose_key(['c'], Weights(), () => panic("a forced move needs no random number"))
+  _ = chooser.choose_key(['d', 'a', 'e'], Weights(), () => 0.5)
   expect chooser.into_trail() == trail_of([(['a', 'b'], 1), (['d', 'a', 'e'], 1)])
 }
 

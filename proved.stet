@@ -152,11 +152,7 @@ pub fn run_on_one_number(edit search: Search<Unruly>, number: Fraction) {
 // can't check one on `step` itself.
 pub fn step_once(edit search: Search<Unruly>, edit numbers: List<Fraction>) {
   claim playout.play_out.calls.size == if (old search).is_finished() { 0 } else { 1 }
-  claim before Chooser<Int>.choose<F64>(_, _, _, _, weights, _, _) {
-    identical(weights.to_map(), (old search).weights())
-  }
-
-  claim before Chooser<Int>.choose<Int>(_, _, _, _, weights, _, _) {
+  claim before Chooser<Int>.choose(_, _, _, _, weights, _, _) {
     identical(weights.to_map(), (old search).weights())
   }
 
