@@ -1,15 +1,13 @@
 // Finds high-scoring move sequences for one-player problems, by nested rollout policy adaptation.
 //
-// A level runs a number of rounds. In each one it has the level below search from a copy of its
-// weights, keeps the best of what comes back, and nudges its own weights toward its leader. Below
-// the lowest level is a single random playout.
+// This file has the calls that users make. The search itself is in levels.stet.
 
 pub module
 
 // A release has to prove every index, range and sum in the package.
 must only panic explicitly
 
-part proofs/counting
+part levels, learning, specs, proofs/counting
 
 import ./leaders { Leaders }
 import ./playout as playouts
@@ -88,52 +86,6 @@ pub type Search<P: Problem> {
   claim every pub method {
     if (old self).is_valid() { @is_valid() }
   }
-
-// Every search is valid, since each constructor claims that, and each method keeps it so.
-//
-// It can't be a claim on the type, and nothing in the package can have a `proved require`. A user's
-// release would prove those again for its own types, if the program had any claim at all, and would
-// fail if it couldn't. It only proves a function's claims if its own rest on them.
-pub spec fn Search.is_valid(self) -> Bool {
-  @has_genuine_leaders()
-    and @has_counted_playouts()
-    and @kept_to_shortlist()
-    and @has_lost_nothing()
-}
-
-// Every leader of every level is legal, ends the play, and has the right score.
-spec fn Search.has_genuine_leaders(self) -> Bool {
-  every level in @levels {
-    level.leaders.is_valid()
-      and level.leaders.capacity == @settings.leaders
-      and level.leaders.are_genuine(@problem)
-  }
-}
-
-// The rounds that the levels have ended account for every playout.
-spec fn Search.has_counted_playouts(self) -> Bool {
-  @levels.size <= @settings.levels
-    and @playouts == playouts_behind(@levels, @settings)
-    and @played.size == @playouts
-}
-
-// With a shortlist of N, each move that was played had fewer than N legal moves ahead of it.
-spec fn Search.kept_to_shortlist(self) -> Bool {
-  every sequence in @played {
-    playouts.keeps_to_shortlist(@problem, sequence.moves, @settings.shortlist)
-  }
-}
-
-// Nothing that was played is dropped, unless some level has leaders that make it unnecessary. Nor
-// is a starting sequence, unless the top level has such leaders.
-spec fn Search.has_lost_nothing(self) -> Bool {
-  (every sequence in @played {
-    any level in @levels { level.leaders.accounts_for(sequence) }
-  }) and every sequence in @given { @levels[0].leaders.accounts_for(sequence) }
-}
-
-type Level<P: Problem> { weights: Weights<P.Key>, leaders: Leaders<P>, rounds_left: Int }
-  where rounds_left >= 0, rounds_left > 0 or not leaders.ranked.is_empty()
 
 pub fn Search.new(take problem: P, settings: Settings = Settings {}) -> Search<P> {
   claim result.is_valid()
@@ -271,84 +223,6 @@ pub fn Search.step(edit self, random: fn() -> Fraction) fails ScoreIsNan {
   )
 }
 
-// Ends a round of the lowest level with this playout. If that was its last round, it ends one of
-// the level above, and so on.
-fn Search.record(edit self, take playout: playouts.Playout<P>) {
-  spec sequence = old playout.sequence
-  spec is_sound = (old self).is_valid()
-    and sequence.is_comparable()
-    and problems.earns(old @problem, sequence.moves, sequence.score)
-    and playouts.keeps_to_shortlist(old @problem, sequence.moves, old @settings.shortlist)
-
-  require not @is_finished()
-  claim identical(@problem, old @problem) and @playouts == old @playouts + 1
-  claim identical(@played, old @played + [sequence])
-  claim @only_learned_at_the_bottom(old self)
-  claim if is_sound { @is_valid() and @keeps_the_best_of(old self) }
-  claim if is_sound { @levels[@levels.size - 1].leaders.reaches(sequence.score) }
-
-  @playouts = @playouts.checked_add(1) else playouts.too_many_to_count()
-  @played = proof_only(@played + [playout.sequence])
-  while @levels.size < @settings.levels {
-    invariant if is_sound { old @playouts == playouts_behind(@levels, @settings) }
-
-    @levels.push(Level<P>.new(@levels[@levels.size - 1].weights, @settings))
-    proof a_new_level_adds_nothing(@levels, @settings)
-  }
-
-  var found = Leaders<P>.new(@settings.leaders)
-  found.offer(playout)
-  loop {
-    invariant @levels[0].rounds_left != 0
-    invariant every at in old @levels.size..@levels.size {
-      identical(@levels[at].weights, old @levels[@levels.size - 1].weights)
-    }
-
-    invariant every at, level in old @levels {
-      if at < @levels.size { identical(@levels[at], level) }
-    }
-
-    invariant if is_sound { @has_genuine_leaders() and @levels.size <= @settings.levels }
-    invariant if is_sound {
-      found.is_valid() and found.are_genuine(@problem) and found.capacity == @settings.leaders
-    }
-
-    invariant if is_sound {
-      found.reaches(sequence.score) and found.accounts_for(sequence)
-    }
-
-    invariant if is_sound {
-      every at, level in old @levels {
-        every earlier in old @played {
-          if at >= @levels.size and level.leaders.accounts_for(earlier) {
-            found.accounts_for(earlier)
-          }
-        }
-      }
-    }
-
-    invariant if is_sound {
-      every at, level in old @levels {
-        if at >= @levels.size { found.is_no_worse_than(level.leaders) }
-      }
-    }
-
-    invariant if is_sound {
-      @playouts == playouts_behind(@levels, @settings) + playouts_per_round(@settings, @levels.size)
-    }
-
-    spec before = @levels
-    edit lowest = @levels[@levels.size - 1]
-    lowest.end_round(found, @settings)
-    proof a_round_adds_its_playouts(before, @levels, @settings)
-    if lowest.rounds_left > 0 or @levels.size == 1 { return }
-
-    // Only its leaders go up. Its weights are dropped.
-    proof if is_sound { an_ended_level_is_one_round_above(@levels, @settings) }
-    found = @levels.remove(@levels.size - 1).leaders
-  }
-}
-
 pub fn Search.is_finished(self) -> Bool {
   spec total = @settings.total_playouts()
   claim if @has_counted_playouts() {
@@ -464,40 +338,6 @@ pub fn Search.leaders(self) -> List<Sequence<P>> {
 // that has no entry weighs 0. It's a copy, which takes time in proportion to their number.
 pub fn Search.weights(self) -> Map<P.Key, F64> { @levels[@levels.size - 1].weights.to_map() }
 
-fn Level.new(take weights: Weights<P.Key>, settings: Settings) -> Level<P> {
-  Level { weights, leaders: Leaders.new(settings.leaders), rounds_left: settings.rounds }
-}
-
-fn Level.end_round(edit self, take found: Leaders<P>, settings: Settings) {
-  require @rounds_left > 0 and not found.ranked.is_empty()
-  claim is_learned(@weights, old @weights, @leaders, settings)
-
-  @leaders.merge(found)
-  learn(edit @weights, @leaders, settings)
-  @rounds_left -= 1
-}
-
-fn learn<P: Problem>(edit weights: Weights<P.Key>, from: Leaders<P>, settings: Settings) {
-  require not from.ranked.is_empty()
-  claim is_learned(weights, old weights, from, settings)
-
-  (rate, strength) = (settings.learning_rate, settings.hint_strength)
-  match settings.learn_from {
-    :best => policy.nudge(edit weights, from.ranked[0].trail, 1, rate, strength)
-    :all_leaders => {
-      // They share one nudge. If each had its own, the last would count for the most.
-      var trail = Trail<P.Key>.new()
-      for at, leader in from.ranked {
-        invariant identical(trail, trail_of_all(from.ranked[..at]))
-
-        trail.extend(leader.trail)
-      }
-
-      policy.nudge(edit weights, trail, from.ranked.size, rate, strength)
-    }
-  }
-}
-
 // Plays the moves from the start, and returns their score. It fails unless each of them is legal
 // and play ends with the last one.
 pub fn replay<P: Problem>(problem: P, moves: [P.Move]) -> P.Score fails ReplayError {
@@ -508,75 +348,3 @@ pub fn replay<P: Problem>(problem: P, moves: [P.Move]) -> P.Score fails ReplayEr
 
   problems.replay(problem, moves)
 }
-
-// No level's leader is worse than it was. If a level has ended, the lowest that's left has a leader
-// that's at least as good.
-spec fn Search.keeps_the_best_of(self, earlier: Search<P>) -> Bool {
-  every at, level in earlier.levels {
-    @levels[min(at, @levels.size - 1)].leaders.is_no_worse_than(level.leaders)
-  }
-}
-
-spec fn Search.has_nothing_above(self, score: P.Score) -> Bool {
-  every level in @levels {
-    every leader in level.leaders.ranked { leader.sequence.score <= score }
-  }
-}
-
-// Every level above the lowest has exactly the weights that it had, and the lowest has its own,
-// nudged toward its own leaders. A level that has just begun had the weights of the one above.
-spec fn Search.only_learned_at_the_bottom(self, earlier: Search<P>) -> Bool {
-  every at, level in @levels {
-    had = earlier.levels[min(at, earlier.levels.size - 1)].weights
-    if at < @levels.size - 1 {
-      identical(level.weights, had)
-    } else {
-      is_learned(level.weights, had, level.leaders, @settings)
-    }
-  }
-}
-
-// Whether the weights are those that a level had, after learning from its leaders. The best leader
-// gets the whole rate, or else each of them gets an equal share.
-spec fn is_learned<P: Problem>(
-  weights: Weights<P.Key>,
-  had: Weights<P.Key>,
-  from: Leaders<P>,
-  settings: Settings,
-) -> Bool {
-  opaque
-
-  if from.ranked.is_empty() { return false }
-  identical(weights, match settings.learn_from {
-    :best => nudged(had, from.ranked[0].trail, 1, settings)
-    :all_leaders => nudged(had, trail_of_all(from.ranked), from.ranked.size, settings)
-  })
-}
-
-// The choices of every one of these playouts.
-spec fn trail_of_all<P: Problem>(examples: [playouts.Playout<P>]) -> Trail<P.Key> {
-  last = examples.last() else return Trail<P.Key>.new()
-  extended(trail_of_all(examples[..examples.size - 1]), last.trail)
-}
-
-// A claim can't make a call that edits its argument, so it calls these two.
-fn extended<K: Key + Copy + Owned>(trail: Trail<K>, other: Trail<K>) -> Trail<K> {
-  var longer = copy trail
-  longer.extend(other)
-  longer
-}
-
-fn nudged<K: Key + Copy + Owned>(
-  weights: Weights<K>,
-  trail: Trail<K>,
-  sequences: Size,
-  settings: Settings,
-) -> Weights<K> {
-  require sequences >= 1
-
-  var next = copy weights
-  policy.nudge(edit next, trail, sequences, settings.learning_rate, settings.hint_strength)
-  next
-}
-
-spec fn Settings.total_playouts(self) -> Int { @rounds.power(@levels) }
