@@ -10,70 +10,62 @@ part of rollout
 type Level<P: Problem> { weights: Weights<P.Key>, leaders: Leaders<P>, rounds_left: Int }
   where rounds_left >= 0, rounds_left > 0 or not leaders.ranked.is_empty()
 
-// Ends a round of the lowest level with this playout. If that was its last round, it ends one of
-// the level above, and so on.
+// Counts a playout, and has the levels learn from it.
 fn Search.record(edit self, take playout: playouts.Playout<P>) {
   spec sequence = old playout.sequence
-  spec is_sound = (old self).is_valid()
-    and sequence.is_comparable()
-    and problems.earns(old @problem, sequence.moves, sequence.score)
-    and playouts.keeps_to_shortlist(old @problem, sequence.moves, old @settings.shortlist)
+  spec search_and_playout_are_valid = (old self).is_valid() and (old self).could_play(sequence)
 
   require not @is_finished()
   claim identical(@problem, old @problem) and @playouts == old @playouts + 1
   claim identical(@played, old @played + [sequence])
   claim @only_learned_at_the_bottom(old self)
-  claim if is_sound { @is_valid() and @keeps_the_best_of(old self) }
-  claim if is_sound { @levels[@levels.size - 1].leaders.reaches(sequence.score) }
+  claim if search_and_playout_are_valid { @is_valid() and @keeps_the_best_of(old self) }
+  claim if search_and_playout_are_valid {
+    @levels[@levels.size - 1].leaders.reaches(sequence.score)
+  }
 
+  @begin_levels()
   @playouts = @playouts.checked_add(1) else playouts.too_many_to_count()
   @played = proof_only(@played + [playout.sequence])
+  var found = Leaders<P>.new(@settings.leaders)
+  found.offer(playout)
+  @end_rounds(found)
+}
+
+// Begins each level that isn't under way, from a copy of the weights of the one above.
+fn Search.begin_levels(edit self) {
+  require not @is_finished()
+  claim not @is_finished() and @only_changed_levels(old self)
+  claim @only_began_levels(old self) and @levels.size >= @settings.levels
+  claim if (old self).is_valid() { @is_valid() }
+
   while @levels.size < @settings.levels {
-    invariant if is_sound { old @playouts == playouts_behind(@levels, @settings) }
+    invariant if (old self).is_valid() { @has_counted_playouts() }
 
     @levels.push(Level<P>.new(@levels[@levels.size - 1].weights, @settings))
     proof a_new_level_adds_nothing(@levels, @settings)
   }
+}
 
-  var found = Leaders<P>.new(@settings.leaders)
-  found.offer(playout)
+// Ends a round of the lowest level with what was found below it. If that was its last round, its
+// own leaders end one of the level above, and so on.
+fn Search.end_rounds(edit self, take found: Leaders<P>) {
+  spec leaders_are_genuine = (old self).has_genuine_leaders() and (old self).could_hold(old found)
+  spec levels_fit = old @levels.size <= old @settings.levels
+  spec total = (old self).playouts_after_this_round()
+
+  require not @is_finished() and not found.ranked.is_empty()
+  claim @only_changed_levels(old self) and @levels.size <= old @levels.size
+  claim @only_learned_at_the_bottom(old self)
+  claim if levels_fit { playouts_behind(@levels, @settings) == total }
+  claim if leaders_are_genuine { @has_genuine_leaders() and @took_in(old @levels, old found) }
+
+  proof leaders.scores_are_in_order<P>()
   loop {
-    invariant @levels[0].rounds_left != 0
-    invariant every at in old @levels.size..@levels.size {
-      identical(@levels[at].weights, old @levels[@levels.size - 1].weights)
-    }
-
-    invariant every at, level in old @levels {
-      if at < @levels.size { identical(@levels[at], level) }
-    }
-
-    invariant if is_sound { @has_genuine_leaders() and @levels.size <= @settings.levels }
-    invariant if is_sound {
-      found.is_valid() and found.are_genuine(@problem) and found.capacity == @settings.leaders
-    }
-
-    invariant if is_sound {
-      found.reaches(sequence.score) and found.accounts_for(sequence)
-    }
-
-    invariant if is_sound {
-      every at, level in old @levels {
-        every earlier in old @played {
-          if at >= @levels.size and level.leaders.accounts_for(earlier) {
-            found.accounts_for(earlier)
-          }
-        }
-      }
-    }
-
-    invariant if is_sound {
-      every at, level in old @levels {
-        if at >= @levels.size { found.is_no_worse_than(level.leaders) }
-      }
-    }
-
-    invariant if is_sound {
-      @playouts == playouts_behind(@levels, @settings) + playouts_per_round(@settings, @levels.size)
+    invariant not @is_finished() and @only_dropped_levels(old self)
+    invariant if levels_fit { @playouts_after_this_round() == total }
+    invariant if leaders_are_genuine {
+      @could_hold(found) and @carries(found, old @levels, old found)
     }
 
     spec before = @levels
@@ -83,7 +75,7 @@ fn Search.record(edit self, take playout: playouts.Playout<P>) {
     if lowest.rounds_left > 0 or @levels.size == 1 { return }
 
     // Only its leaders go up. Its weights are dropped.
-    proof if is_sound { an_ended_level_is_one_round_above(@levels, @settings) }
+    proof if levels_fit { an_ended_level_is_one_round_above(@levels, @settings) }
     found = @levels.remove(@levels.size - 1).leaders
   }
 }

@@ -7,7 +7,7 @@ pub module
 // A release has to prove every index, range and sum in the package.
 must only panic explicitly
 
-part levels, learning, specs, proofs/counting
+part levels, learning, specs, proofs/counting, proofs/recording
 
 import ./leaders { Leaders }
 import ./playout as playouts

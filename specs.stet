@@ -15,11 +15,18 @@ pub spec fn Search.is_valid(self) -> Bool {
 
 // Every leader of every level is legal, ends the play, and has the right score.
 spec fn Search.has_genuine_leaders(self) -> Bool {
-  every level in @levels {
-    level.leaders.is_valid()
-      and level.leaders.capacity == @settings.leaders
-      and level.leaders.are_genuine(@problem)
-  }
+  every level in @levels { @could_hold(level.leaders) }
+}
+
+spec fn Search.could_hold(self, leaders: Leaders<P>) -> Bool {
+  leaders.is_valid() and leaders.capacity == @settings.leaders and leaders.are_genuine(@problem)
+}
+
+// Whether the sequence is one that a playout of this search could return.
+spec fn Search.could_play(self, sequence: Sequence<P>) -> Bool {
+  sequence.is_comparable()
+    and problems.earns(@problem, sequence.moves, sequence.score)
+    and playouts.keeps_to_shortlist(@problem, sequence.moves, @settings.shortlist)
 }
 
 // The rounds that the levels have ended account for every playout.

@@ -9,6 +9,11 @@ spec fn playouts_behind<P: Problem>(levels: [Level<P>], settings: Settings) -> I
   rounds_ended(levels, settings.rounds) * playouts_per_round(settings, levels.size)
 }
 
+// The same, once the lowest level has ended the round that it's in.
+spec fn Search.playouts_after_this_round(self) -> Int {
+  playouts_behind(@levels, @settings) + playouts_per_round(@settings, @levels.size)
+}
+
 // The top level is at depth 1.
 spec fn playouts_per_round(settings: Settings, depth: Int) -> Int {
   opaque
