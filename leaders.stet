@@ -13,24 +13,24 @@ pub type Leaders<P: Problem> { pub readonly capacity: Count, pub readonly ranked
 pub fn Leaders.new(capacity: Count) -> Leaders<P> { Leaders { capacity, ranked: [] } }
 
 pub fn Leaders.offer(edit self, take playout: Playout<P>) {
-  spec is_sound = (old self).is_valid() and (old playout).sequence.is_comparable()
+  spec can_be_ranked = (old self).is_valid() and (old playout).sequence.is_comparable()
 
   claim not @ranked.is_empty() and @capacity == old @capacity
   claim every leader in @ranked { identical(leader, old playout) or (old self).holds(leader) }
-  claim if is_sound { @is_valid() }
-  claim if is_sound {
+  claim if can_be_ranked { @is_valid() }
+  claim if can_be_ranked {
     @reaches(old playout.sequence.score) and @is_no_worse_than(old self)
   }
 
-  claim if is_sound { @accounts_for(old playout.sequence) }
-  claim if is_sound {
+  claim if can_be_ranked { @accounts_for(old playout.sequence) }
+  claim if can_be_ranked {
     every sequence: Sequence<P> {
       if (old self).accounts_for(sequence) { @accounts_for(sequence) }
     }
   }
 
   // A tie goes to the newcomer.
-  claim if is_sound {
+  claim if can_be_ranked {
     if (old self).ranked.first() is some(first)
         and first.sequence.score > old playout.sequence.score {
       identical(@ranked[0], first)
@@ -55,24 +55,24 @@ pub fn Leaders.offer(edit self, take playout: Playout<P>) {
 
 // Takes in leaders that were found later than these.
 pub fn Leaders.merge(edit self, take later: Leaders<P>) {
-  spec is_sound = (old self).is_valid() and (old later).is_valid()
+  spec both_were_valid = (old self).is_valid() and (old later).is_valid()
 
   claim @ranked.is_empty() == ((old self).ranked.is_empty() and (old later).ranked.is_empty())
   claim every leader in @ranked { (old self).holds(leader) or (old later).holds(leader) }
   claim @capacity == old @capacity
-  claim if is_sound { @is_valid() }
-  claim if is_sound { @is_no_worse_than(old self) and @is_no_worse_than(old later) }
-  claim if is_sound {
+  claim if both_were_valid { @is_valid() }
+  claim if both_were_valid { @is_no_worse_than(old self) and @is_no_worse_than(old later) }
+  claim if both_were_valid {
     every sequence: Sequence<P> {
       if (old self).accounts_for(sequence) { @accounts_for(sequence) }
     }
   }
 
-  claim if is_sound {
+  claim if both_were_valid {
     every leader in (old later).ranked { @accounts_for(leader.sequence) }
   }
 
-  claim if is_sound and (old later).capacity == @capacity {
+  claim if both_were_valid and (old later).capacity == @capacity {
     every sequence: Sequence<P> {
       if (old later).accounts_for(sequence) { @accounts_for(sequence) }
     }
@@ -85,7 +85,9 @@ pub fn Leaders.merge(edit self, take later: Leaders<P>) {
   var waiting = take later.ranked
   while waiting.pop() is some(playout) { @offer(playout) }
   prove every sequence: Sequence<P> {
-    if is_sound and (old later).capacity == @capacity and (old later).accounts_for(sequence) {
+    if both_were_valid
+        and (old later).capacity == @capacity
+        and (old later).accounts_for(sequence) {
       @accounts_for(sequence)
     }
   } by {

@@ -167,25 +167,25 @@ fn starting_weights<K: Key + Copy + Owned>(take weights: Map<K, F64>) -> Weights
 
 // Makes all of the remaining playouts, and returns the best sequence.
 pub fn Search.run(edit self, random: fn() -> Fraction) -> Sequence<P> fails ScoreIsNan {
-  spec is_sound = (old self).is_valid()
+  spec was_valid = (old self).is_valid()
 
   claim identical(@problem, old @problem)
   claim if fails { playouts.can_score_nan(@problem) }
-  claim if is_sound and succeeds { @playouts == @settings.total_playouts() }
-  claim if is_sound and succeeds {
+  claim if was_valid and succeeds { @playouts == @settings.total_playouts() }
+  claim if was_valid and succeeds {
     every sequence in @played { result.score >= sequence.score }
   }
 
-  claim if is_sound and succeeds {
+  claim if was_valid and succeeds {
     every sequence in @given { result.score >= sequence.score }
   }
 
-  claim if is_sound and succeeds { @best() is some(best) and identical(result, best) }
-  claim if is_sound and succeeds {
+  claim if was_valid and succeeds { @best() is some(best) and identical(result, best) }
+  claim if was_valid and succeeds {
     @is_finished() and problems.earns(@problem, result.moves, result.score)
   }
 
-  claim if is_sound and succeeds {
+  claim if was_valid and succeeds {
     @has_nothing_above(result.score) and (old self).has_nothing_above(result.score)
   }
 
@@ -193,8 +193,8 @@ pub fn Search.run(edit self, random: fn() -> Fraction) -> Sequence<P> fails Scor
   while not @is_finished() {
     // The true limit is rounds^levels, but a user's build can check this one without any claims.
     decreases Int.max_value() - @playouts
-    invariant if is_sound { @is_valid() }
-    invariant if is_sound {
+    invariant if was_valid { @is_valid() }
+    invariant if was_valid {
       every earlier in old @levels {
         any level in @levels { level.leaders.is_no_worse_than(earlier.leaders) }
       }
@@ -281,24 +281,9 @@ pub fn Search.leaders(self) -> List<Sequence<P>> {
   claim if @is_valid() { result.size <= @settings.leaders }
   claim if @is_valid() { result.is_empty() or @has_nothing_above(result[0].score) }
 
-  // They're the best of all that were played.
-  claim if @is_valid() {
-    every sequence in @played {
-      (any leader in result {
-        leader.moves == sequence.moves and leader.score >= sequence.score
-      }) or (result.size == @settings.leaders and result[result.size - 1].score >= sequence.score)
-    }
-  }
-
-  // And of all that were given.
-  claim if @is_valid() {
-    every sequence in @given {
-      (any leader in result {
-        leader.moves == sequence.moves and leader.score >= sequence.score
-      }) or (result.size == @settings.leaders and result[result.size - 1].score >= sequence.score)
-    }
-  }
-
+  // They're the best of all that were played or given.
+  claim if @is_valid() { are_the_best_of(result, @played, @settings.leaders) }
+  claim if @is_valid() { are_the_best_of(result, @given, @settings.leaders) }
   claim if @is_valid() {
     every j in 0..result.size {
       every i in 0..j {

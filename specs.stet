@@ -65,6 +65,16 @@ spec fn Search.has_nothing_above(self, score: P.Score) -> Bool {
   }
 }
 
+// Whether there's a good reason for each sequence that's left out. Either one that's kept has the
+// same moves and scores as much, or there's no room and all of them do.
+spec fn are_the_best_of<P: Problem>(kept: [Sequence<P>], all: [Sequence<P>], room: Count) -> Bool {
+  every sequence in all {
+    (any leader in kept {
+      leader.moves == sequence.moves and leader.score >= sequence.score
+    }) or (kept.size == room and kept[kept.size - 1].score >= sequence.score)
+  }
+}
+
 // Every level above the lowest has exactly the weights that it had, and the lowest has its own,
 // nudged toward its own leaders. A level that has just begun had the weights of the one above.
 spec fn Search.only_learned_at_the_bottom(self, earlier: Search<P>) -> Bool {
