@@ -10,6 +10,30 @@ part of rollout
 type Level<P: Problem> { weights: Weights<P.Key>, leaders: Leaders<P>, rounds_left: Int }
   where rounds_left >= 0, rounds_left > 0 or not leaders.ranked.is_empty()
 
+fn Level.new(take weights: Weights<P.Key>, settings: Settings) -> Level<P> {
+  Level.with_leaders(weights, Leaders.new(settings.leaders), settings)
+}
+
+// Use this, and don't put leaders into a level afterward. Only claims could prove the `where` after
+// such an edit, so a user's release would have to prove them for its own types, and might fail.
+fn Level.with_leaders(
+  take weights: Weights<P.Key>,
+  take leaders: Leaders<P>,
+  settings: Settings,
+) -> Level<P> {
+  Level { weights, leaders, rounds_left: settings.rounds }
+}
+
+// Keeps the best of what a round found, and learns from the leaders that the level then has.
+fn Level.end_round(edit self, take found: Leaders<P>, settings: Settings) {
+  require @rounds_left > 0 and not found.ranked.is_empty()
+  claim is_learned(@weights, old @weights, @leaders, settings)
+
+  @leaders.merge(found)
+  learn(edit @weights, @leaders, settings)
+  @rounds_left -= 1
+}
+
 // Counts a playout, and has the levels learn from it.
 fn Search.record(edit self, take playout: playouts.Playout<P>) {
   spec sequence = old playout.sequence
@@ -78,17 +102,4 @@ fn Search.end_rounds(edit self, take found: Leaders<P>) {
     proof if levels_fit { an_ended_level_is_one_round_above(@levels, @settings) }
     found = @levels.remove(@levels.size - 1).leaders
   }
-}
-
-fn Level.new(take weights: Weights<P.Key>, settings: Settings) -> Level<P> {
-  Level { weights, leaders: Leaders.new(settings.leaders), rounds_left: settings.rounds }
-}
-
-fn Level.end_round(edit self, take found: Leaders<P>, settings: Settings) {
-  require @rounds_left > 0 and not found.ranked.is_empty()
-  claim is_learned(@weights, old @weights, @leaders, settings)
-
-  @leaders.merge(found)
-  learn(edit @weights, @leaders, settings)
-  @rounds_left -= 1
 }

@@ -7,7 +7,7 @@ pub module
 // A release has to prove every index, range and sum in the package.
 must only panic explicitly
 
-part levels, learning, specs, proofs/counting, proofs/recording
+part levels, learning, starting, specs, proofs/counting, proofs/recording
 
 import ./leaders { Leaders }
 import ./playout as playouts
@@ -121,11 +121,9 @@ pub fn Search.from_sequences(
   settings: Settings = Settings {},
   take weights: Map<P.Key, F64> = Map(),
 ) -> Search<P> fails SequenceError | WeightIsNotFinite {
-  spec are_genuine = every sequence in sequences {
-    problems.earns(old problem, sequence.moves, sequence.score)
-  }
-
-  claim succeeds == (are_genuine and every _, weight in old weights { weight.is_finite() })
+  claim succeeds
+    == (all_earn_their_scores(old problem, sequences)
+      and every _, weight in old weights { weight.is_finite() })
   claim if succeeds {
     result.is_valid()
       and result.settings == settings
@@ -134,35 +132,10 @@ pub fn Search.from_sequences(
       and identical(result.given, sequences)
   }
 
-  for index, sequence in sequences {
-    score = problems.replay(problem, sequence.moves) catch why {
-      fail SequenceError.does_not_replay(index, why)
-    }
-
-    if score != sequence.score { fail SequenceError.wrong_score(index) }
-  }
-
-  // A tie goes to the one that's offered later.
-  var top = Leaders<P>.new(settings.leaders)
-  for at, sequence in reverse sequences {
-    invariant top.is_valid() and top.are_genuine(problem) and top.capacity == settings.leaders
-    invariant every later in at..sequences.size { top.accounts_for(sequences[later]) }
-
-    top.offer(playouts.retrace(problem, sequence, settings.shortlist))
-  }
-
-  level = Level<P> {
-    weights: starting_weights(weights),
-    leaders: top,
-    rounds_left: settings.rounds,
-  }
-
-  Search { problem, settings, levels: [level], given: proof_only(sequences) }
-}
-
-fn starting_weights<K: Key + Copy + Owned>(take weights: Map<K, F64>) -> Weights<K> {
-  if weights.any((_, weight) => not weight.is_finite()) { fail WeightIsNotFinite {} }
-  Weights(weights)
+  check_sequences(problem, sequences)
+  ranked = rank_sequences(problem, sequences, settings)
+  top = Level<P>.with_leaders(starting_weights(weights), ranked, settings)
+  Search { problem, settings, levels: [top], given: proof_only(sequences) }
 }
 
 // Makes all of the remaining playouts, and returns the best sequence.

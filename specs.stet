@@ -51,6 +51,10 @@ spec fn Search.has_lost_nothing(self) -> Bool {
   }) and every sequence in @given { @levels[0].leaders.accounts_for(sequence) }
 }
 
+spec fn all_earn_their_scores<P: Problem>(problem: P, sequences: [Sequence<P>]) -> Bool {
+  every sequence in sequences { problems.earns(problem, sequence.moves, sequence.score) }
+}
+
 // No level's leader is worse than it was. If a level has ended, the lowest that's left has a leader
 // that's at least as good.
 spec fn Search.keeps_the_best_of(self, earlier: Search<P>) -> Bool {
