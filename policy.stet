@@ -15,10 +15,11 @@ pub type LearningRate = F64 where 0.0 <= it <= 1e100
 pub type Hint = F64 where -1e100 <= it <= 1e100
 pub type HintStrength = F64 where 0.0 <= it <= 1e100
 
-// Divides a rate into equal shares, and returns one of them.
-pub fn share_of(rate: LearningRate, shares: Size) -> LearningRate {
+// Divides a rate into equal shares, and returns one of them. It isn't a LearningRate, since that
+// range would be a guard that needs claims, which test/guards.sh rules out.
+fn share_of(rate: LearningRate, shares: Size) -> F64 {
   require shares >= 1
-  claim identical(result, rate / F64(shares))
+  claim identical(result, rate / F64(shares)) and 0.0 <= result <= 1e100
   claim if shares == 1 { identical(result, rate) } by { prove identical(rate / 1.0, rate) }
 
   rate / F64(shares)
@@ -208,7 +209,7 @@ internal inline fn add_up_changes<K: Key + Copy + Owned>(
   weights: Map<K, F64>,
   trail: Trail<K>,
   positions: [Size],
-  share: LearningRate,
+  share: F64,
   strength: HintStrength,
 ) {
   require positions.size == trail.keys.size

@@ -1,10 +1,11 @@
 #!/bin/sh
-# If a guard's proof needs claims, a user's release has to prove those again for its own types, and
-# may well fail. So no guard may need them, apart from the one in share_of, which isn't generic.
+# Checks that every guard in the package is proved without claims. If one needs them, a user's
+# release has to prove those claims again for its own types, and may well fail.
 set -eu
 
-allowed=policy.stet:$(grep -n '^  rate / F64(shares)$' policy.stet | cut -d: -f1)
 report=$(stet check -v proved.stet 2>&1) || { echo "$report"; exit 1; }
-found=$(echo "$report" | grep 'left to the prover of claims' | cut -d: -f1,2)
-echo "guards that need claims:" $found
-[ "$found" = "$allowed" ]
+echo "$report"
+
+# The summary would list any such guard between these two counts.
+echo "$report" | grep -q '^Guards  *[0-9]* proved, 0 remain; [0-9]* panics on purpose$'
+if echo "$report" | grep 'left to the prover of claims'; then exit 1; fi
