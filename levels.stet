@@ -54,6 +54,9 @@ fn Search.record(edit self, take playout: playouts.Playout<P>) {
   var found = Leaders<P>.new(@settings.leaders)
   found.offer(playout)
   @end_rounds(found)
+
+  // Our own problems can do without this, but test/programs/claim_on_a_search.stet can't.
+  proof a_lowest_round_is_one_playout(@settings)
 }
 
 // Begins each level that isn't under way, from a copy of the weights of the one above.
