@@ -26,8 +26,15 @@ fn Level.with_leaders(
 
 // Keeps the best of what a round found, and learns from the leaders that the level then has.
 fn Level.end_round(edit self, take found: Leaders<P>, settings: Settings) {
+  spec can_merge = (old @leaders).is_valid()
+    and (old found).is_valid()
+    and (old found).capacity == old @leaders.capacity
+
   require @rounds_left > 0 and not found.ranked.is_empty()
   claim is_learned(@weights, old @weights, @leaders, settings)
+  claim if can_merge {
+    stands_for(@leaders, old @leaders) and stands_for(@leaders, old found)
+  }
 
   @leaders.merge(found)
   learn(edit @weights, @leaders, settings)
@@ -49,14 +56,16 @@ fn Search.record(edit self, take playout: playouts.Playout<P>) {
   }
 
   @begin_levels()
+  spec begun = self
   @playouts = @playouts.checked_add(1) else playouts.too_many_to_count()
   @played = proof_only(@played + [playout.sequence])
   var found = Leaders<P>.new(@settings.leaders)
   found.offer(playout)
+  spec offered = found
   @end_rounds(found)
 
-  // Our own problems can do without this, but test/programs/claim_on_a_search.stet can't.
-  proof a_lowest_round_is_one_playout(@settings)
+  // Our own problems can do without this, but some in test/programs/ can't.
+  proof if search_and_playout_are_valid { recording_keeps_it_valid(begun, sequence, offered, self) }
 }
 
 // Begins each level that isn't under way, from a copy of the weights of the one above.
@@ -67,6 +76,7 @@ fn Search.begin_levels(edit self) {
   claim if (old self).is_valid() { @is_valid() }
 
   while @levels.size < @settings.levels {
+    // A level that has ended no rounds doesn't change the count.
     invariant if (old self).is_valid() { @has_counted_playouts() }
 
     @levels.push(Level<P>.new(@levels[@levels.size - 1].weights, @settings))
@@ -87,17 +97,20 @@ fn Search.end_rounds(edit self, take found: Leaders<P>) {
   claim if levels_fit { playouts_behind(@levels, @settings) == total }
   claim if leaders_are_genuine { @has_genuine_leaders() and @took_in(old @levels, old found) }
 
-  proof leaders.scores_are_in_order<P>()
+  proof leaders_stand_for_themselves<P>()
   loop {
     invariant not @is_finished() and @only_dropped_levels(old self)
+
+    // A level's last round ends on the same playout as a round of the level above.
     invariant if levels_fit { @playouts_after_this_round() == total }
     invariant if leaders_are_genuine {
       @could_hold(found) and @carries(found, old @levels, old found)
     }
 
-    spec before = @levels
+    spec (before, offered) = (@levels, found)
     edit lowest = @levels[@levels.size - 1]
     lowest.end_round(found, @settings)
+    proof if leaders_are_genuine { standing_for_passes_up(lowest.leaders, offered) }
     proof a_round_adds_its_playouts(before, @levels, @settings)
     if lowest.rounds_left > 0 or @levels.size == 1 { return }
 

@@ -40,9 +40,64 @@ spec fn Search.took_in(self, earlier: [Level<P>], from_below: Leaders<P>) -> Boo
     }
 }
 
-// Whether nothing is lost if these leaders take the place of the others.
+// Whether nothing is lost if these leaders take the place of the others. It's opaque, and has the
+// lemmas below, so that the loop's proof needn't compare scores, which is slow for some users'
+// types.
 spec fn stands_for<P: Problem>(these: Leaders<P>, others: Leaders<P>) -> Bool {
+  opaque
+
   these.is_no_worse_than(others) and every sequence: Sequence<P> {
     if others.accounts_for(sequence) { these.accounts_for(sequence) }
+  }
+}
+
+proof fn leaders_stand_for_themselves<P: Problem>() {
+  claim every these: Leaders<P> {
+    if these.is_valid() { stands_for(these, these) }
+  }
+
+  leaders.scores_are_in_order<P>()
+}
+
+proof fn standing_for_passes_up<P: Problem>(above: Leaders<P>, below: Leaders<P>) {
+  require stands_for(above, below)
+  claim every others: Leaders<P> {
+    if stands_for(below, others) { stands_for(above, others) }
+  }
+
+  leaders.scores_are_in_order<P>()
+}
+
+// Puts the steps of `record` together. `before` has begun every level, and `after` has ended the
+// rounds of one more playout. In `record` itself, there are too many facts for the prover to
+// search.
+proof fn recording_keeps_it_valid<P: Problem>(
+  before: Search<P>,
+  newest: Sequence<P>,
+  from_below: Leaders<P>,
+  after: Search<P>,
+) {
+  spec lowest = after.levels.size - 1
+
+  require before.is_valid(), before.levels.size == before.settings.levels
+  require before.could_play(newest), from_below.accounts_for(newest)
+  require identical(after.problem, before.problem), identical(after.settings, before.settings)
+  require identical(after.played, before.played + [newest]), identical(after.given, before.given)
+  require after.playouts == before.playouts + 1, after.levels.size <= before.levels.size
+  require playouts_behind(after.levels, after.settings) == before.playouts_after_this_round()
+  require after.has_genuine_leaders(), after.took_in(before.levels, from_below)
+
+  claim after.is_valid()
+
+  // Each part of the claim is quick to prove by itself, whatever a user's types.
+  prove after.has_counted_playouts() by { a_lowest_round_is_one_playout(before.settings) }
+  prove after.kept_to_shortlist()
+  prove after.has_lost_nothing() by {
+    // What a level accounted for, it still does. If it was dropped, the lowest that's left does.
+    prove every at, level in before.levels {
+      stands_for(after.levels[min(at, lowest)].leaders, level.leaders)
+    }
+
+    prove after.levels[lowest].leaders.accounts_for(newest)
   }
 }

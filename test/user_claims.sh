@@ -1,10 +1,8 @@
 #!/bin/sh
-# Releases the programs in test/programs/, each of which has one claim of its own. If that isn't
+# Releases programs from test/programs/, each of which has one claim of its own. If that isn't
 # about the search, none of the package's may be proved again, since that's slow and may fail.
 set -eu
 . test/support/user_program.sh
-
-use_program() { cp "$package/test/programs/$1.stet" src/main.stet; }
 
 expect_one_claim_proved() {
   echo "$verdict" | grep -q '^Proved  *1 claim,' || fail "it had to prove the package's claims"

@@ -6,6 +6,8 @@ fail() {
   exit 1
 }
 
+use_program() { cp "$package/test/programs/$1.stet" src/main.stet; }
+
 # Call this once src/main.stet imports the package. It leaves the report in $added.
 add_package() {
   added=$(stet add "$package" local/rollout 2>&1) || fail "$added"
