@@ -243,9 +243,10 @@ To carry over what the first one learned as well, add `weights: first.weights()`
   `SequenceError`, which has the index of the first that doesn't. It's `:does_not_replay(index, why)`
   if a move is illegal or they stop early, and `:wrong_score(index)` for any other score, or a NaN.
   So take a score from `replay` if you've added it up another way, or have changed the problem.
-- The sequences become the top level's leaders, and show at once in `best` and `leaders`. Lower levels begin
-  with none. Those with the same moves count once, and only the best `leaders` of them are kept. Of
-  two that tie, the one that you listed first ranks first, and a playout ranks ahead of both.
+- The sequences become the top level's leaders, and show at once in `best` and `leaders`. Lower
+  levels begin with none. Those with the same moves count once, and only the best `leaders` of them
+  are kept. Of two that tie, the one that you listed first ranks first, and a playout ranks ahead of
+  both.
 - They aren't playouts, and draw no random numbers.
 - Giving them changes no weight. The top level learns from its leaders at the end of each of its
   rounds, whether they were given or played, with this search's hints and settings. So its first

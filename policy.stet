@@ -73,8 +73,7 @@ type Choice { from: Size, to: Size, chosen: Size } where from <= chosen < to
 pub fn Trail.new() -> Trail<K> { Trail {} }
 
 // Adds a choice among this many options, and returns the one that `pick` takes, given their keys
-// and hints. It's inline so that the closures' indexes can be
-// proved.
+// and hints. It's inline so that the closures' indexes can be proved.
 pub inline fn Trail.add_choice(
   edit self,
   count: Size,
