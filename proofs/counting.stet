@@ -27,10 +27,6 @@ spec fn rounds_ended<P: Problem>(levels: [Level<P>], rounds: Int) -> Int {
   rounds_ended(levels[..levels.size - 1], rounds) * rounds + (rounds - last.rounds_left)
 }
 
-proof fn a_lowest_round_is_one_playout(settings: Settings) {
-  claim playouts_per_round(settings, settings.levels) == 1
-}
-
 proof fn a_new_level_adds_nothing<P: Problem>(levels: [Level<P>], settings: Settings) {
   require 1 <= levels.size <= settings.levels
   require levels[levels.size - 1].rounds_left == settings.rounds

@@ -55,8 +55,6 @@ proof fn leaders_stand_for_themselves<P: Problem>() {
   claim every these: Leaders<P> {
     if these.is_valid() { stands_for(these, these) }
   }
-
-  leaders.scores_are_in_order<P>()
 }
 
 proof fn standing_for_passes_up<P: Problem>(above: Leaders<P>, below: Leaders<P>) {
@@ -64,8 +62,6 @@ proof fn standing_for_passes_up<P: Problem>(above: Leaders<P>, below: Leaders<P>
   claim every others: Leaders<P> {
     if stands_for(below, others) { stands_for(above, others) }
   }
-
-  leaders.scores_are_in_order<P>()
 }
 
 // Puts the steps of `record` together. `before` has begun every level, and `after` has ended the
@@ -89,15 +85,12 @@ proof fn recording_keeps_it_valid<P: Problem>(
 
   claim after.is_valid()
 
-  // Each part of the claim is quick to prove by itself, whatever a user's types.
-  prove after.has_counted_playouts() by { a_lowest_round_is_one_playout(before.settings) }
-  prove after.kept_to_shortlist()
+  // For some users' types, the claim is only proved in time if these parts of it come first.
+  prove after.has_counted_playouts()
   prove after.has_lost_nothing() by {
     // What a level accounted for, it still does. If it was dropped, the lowest that's left does.
     prove every at, level in before.levels {
       stands_for(after.levels[min(at, lowest)].leaders, level.leaders)
     }
-
-    prove after.levels[lowest].leaders.accounts_for(newest)
   }
 }
